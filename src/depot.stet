@@ -1,0 +1,37 @@
+// The whole site. Nothing here waits or uses a port.
+import ./bus { Bus }
+import ./cabinet { Cabinet }
+import ./layout { Layout, Place }
+import ./rejection { Rejection }
+
+pub type Depot { pub readonly cabinets: List<Cabinet> }
+
+pub fn Depot.new(layout: Layout) -> Depot {
+  Depot { cabinets: List.filled(layout.cabinets, Cabinet(layout)) }
+}
+
+// Returns the cables that have a bus, in order.
+pub fn Depot.occupied_places(self) -> List<Place> {
+  var places = List<Place>()
+  for index, cabinet in @cabinets {
+    for cable, bus in cabinet.buses {
+      if bus is not none { places.push(Place { cabinet: index, cable }) }
+    }
+  }
+
+  places
+}
+
+pub fn Depot.bus_at(self, place: Place) -> read Bus {
+  @cabinets[place.cabinet].buses[place.cable] else panic("the place is occupied")
+}
+
+pub fn Depot.find(self, name: Str) -> Place? {
+  @occupied_places().first_where(place => @bus_at(place).name == name)
+}
+
+pub fn Depot.plug(edit self, place: Place, take bus: Bus) {
+  if place.cabinet >= @cabinets.size { fail Rejection.no_cable }
+  if @find(bus.name) is not none { fail Rejection.duplicate }
+  @cabinets[place.cabinet].plug(place.cable, bus)
+}

@@ -1,0 +1,29 @@
+// How a depot is built, and how its cables are named.
+
+pub type CabinetCount = Int where 1 <= it <= 26  // There's one for each letter.
+pub type CableCount = Int where 1 <= it <= 12
+
+// All of a depot's cabinets are alike.
+pub data Layout { cabinets: CabinetCount, cables: CableCount }
+
+// A cable's position in its cabinet, from 0.
+pub type Cable = Size
+
+// One cable of one cabinet. Callers write the second cable of the first cabinet as A2.
+pub data Place { cabinet: Size, cable: Cable }
+
+pub fn cabinet_letter(cabinet: Size) -> Char { Char(u8('A' + cabinet)) }
+
+pub fn Place.label(self) -> Text { "{cabinet_letter(@cabinet)}{@cable + 1}" }
+
+// The place may not exist in a given depot.
+pub fn parse_place(word: Str) -> Place? {
+  letter = try word.get(0)
+  if letter is not 'A'..='Z' { return none }
+  number = try word.bytes[1..].parse_digits(10)
+  Place { cabinet: letter - 'A', cable: try Size.of(number - 1) }
+}
+
+expect parse_place("C12") == Place { cabinet: 2, cable: 11 }
+expect parse_place(each("", "A", "A0", "a1", "1A", "A-1", "é1")) is none
+expect Place { cabinet: 25, cable: 0 }.label() == "Z1"

@@ -1,0 +1,34 @@
+// A server that plays a bus depot's chargers. README.md describes its protocol.
+import cli
+import net
+import tasks
+import server/listener
+import ./depot { Depot }
+import ./layout { CabinetCount, CableCount, Layout }
+import ./state { Shared }
+import ./talk
+
+// Plays the charging cabinets of a bus depot.
+data Options is cli.Cli {
+  listen: net.Address,         // where callers connect
+  cabinets: CabinetCount = 4,  // how many cabinets the depot has
+  cables: CableCount = 4,      // how many cables each cabinet has
+}
+
+// The exit code is 2 for a bad option, and 1 for any other failure.
+fn main() {
+  options = cli.read<Options>("depot")
+  address = options.listen
+  layout = Layout { cabinets: options.cabinets, cables: options.cables }
+  with Shared = state.new(Depot(layout)) {
+    has_listened = listener.serve(
+      address.host,
+      address.port,
+      talk.options,
+      port => Console.line("listening on {address.line_with_port(port)}"),
+      connection => talk.handle_connection(edit connection),
+      talk.send_goodbye,
+    )
+    if not has_listened { tasks.quit(1) }
+  }
+}

@@ -1,0 +1,92 @@
+// These tests run the real main on a simulated network and clock.
+import tasks
+import server/scenarios { checkpoint, send_sigterm, write_bytes }
+
+with scenarios
+
+fn with_server(scenario: fn()) {
+  scenarios.run(main, settings: ["--listen", "127.0.0.1:8090"], scenario)
+}
+
+// Sends a request on the named connection, which stays open, and returns the reply.
+fn send(connection: Str, request: Str) -> Text {
+  write_bytes(connection, "{request}\n", 10s).bytes().utf8_lossy().trim_end()
+}
+
+fn ask(request: Str) -> Text { send("caller", request) }
+
+// Sends requests that have to be accepted.
+fn given(requests: [Str]) {
+  for request in requests { expect ask(request).starts_with("OK") }
+}
+
+test "every caller sees the buses that are plugged in, in the order of their cables" {
+  with_server(() => {
+    given(["PLUG 42 B1 20", "PLUG night-7 A4 55 target=90 battery=300"])
+    expect send("other", "STATUS").lines()
+      == ["OK 2", "night-7 A4 charge=55 target=90", "42 B1 charge=20 target=100"]
+    expect ask("STATUS 42").starts_with("OK 1\n42 B1 ")
+  })
+}
+
+test "a refused request is told why, and changes nothing" {
+  with_server(() => {
+    given(["PLUG 42 A1 20"])
+    before = ask("STATUS")
+    for (request, reason) in [
+      ("PLUG 7 A2", "args"),
+      ("PLUG 7 A2 20 color=3", "args"),
+      ("PLUG 7 A2 20 target", "args"),
+      ("PLUG 7 A2 20 target=80 target=90", "args"),
+      ("PLUG 7 A2 101", "bad"),
+      ("PLUG 7 A2 -1", "bad"),
+      ("PLUG 7 A2 99999999999999999999", "bad"),
+      ("PLUG 7 A2 20 battery=0", "bad"),
+      ("PLUG 7 A2 20 target=101", "bad"),
+      ("PLUG b=7 A2 20", "bad"),
+      ("PLUG 7 A0 20", "bad"),
+      ("PLUG 7 A5 20", "no_cable"),
+      ("PLUG 7 E1 20", "no_cable"),
+      ("PLUG 7 A1 20", "occupied"),
+      ("PLUG 42 A2 20", "duplicate"),
+      ("STATUS 7", "no_bus"),
+    ] {
+      expect ask(request).starts_with("ERR {reason} ")
+    }
+
+    expect ask("STATUS") == before
+  })
+}
+
+test "a line that isn't a command closes the connection, and the lines after it aren't run" {
+  with_server(() => {
+    reply = write_bytes("stranger", "HELLO\nPLUG 42 A1 20\n", 1s)
+    expect reply.bytes() == "ERR unknown that isn't a command\n"
+    expect reply.is_closed()
+    expect ask("STATUS") == "OK 0"
+  })
+}
+
+test "a line that's too long is refused" {
+  with_server(() => {
+    expect ask("STATUS {"x".repeat(2_000)}").starts_with("ERR too_long ")
+  })
+}
+
+test "when callers want the same cable at once, only one gets it" {
+  with_server(() => {
+    replies = simulate(only: [], () => tasks.map_index(3, i => send("c{i}", "PLUG {i} A1 20")))
+    expect replies.count(reply => reply == "OK") == 1
+    expect replies.count(reply => reply.starts_with("ERR occupied ")) == 2
+  })
+}
+
+test "a shutdown doesn't wait for an idle caller" {
+  with_server(() => {
+    given(["STATUS"])
+    since = checkpoint()
+    send_sigterm()
+    expect since.exit_codes() == [0]
+    expect checkpoint().at - since.at < 1_000
+  })
+}

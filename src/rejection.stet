@@ -1,0 +1,10 @@
+// Why a request was refused. The caller gets "ERR", the case's name and its explanation.
+pub table Rejection | explanation: Str {
+  unknown           | "that isn't a command"
+  args              | "the command has the wrong arguments"
+  bad               | "a value is malformed or out of range"
+  no_cable          | "the depot has no such cable"
+  occupied          | "another bus is on that cable"
+  duplicate         | "a bus of that name is already plugged in"
+  no_bus            | "no bus of that name is plugged in"
+}

@@ -1,0 +1,52 @@
+// Handles one connection: it reads each line, carries it out and sends the reply.
+import net
+import server/listener
+import ./protocol { Request }
+import ./rejection { Rejection }
+import ./reports
+import ./state { change_depot, read_depot }
+
+const max_line_size = 1_024
+
+pub const options: listener.Options = listener.Options {
+  idle_timeout: 10m,
+  shutdown_timeout: 4s,
+  files_per_connection: 0,
+  memory_per_connection: 256 << 10,  // This is enough for a listing of the largest depot.
+}
+
+pub fn handle_connection(edit connection: listener.Connection) {
+  loop {
+    connection.mark_idle()  // A shutdown doesn't wait for a connection that is between requests.
+    line = connection.read_line(max_line_size)
+    reply = respond(protocol.parse(line)) catch reason {
+      connection.send(refusal(reason))
+
+      // The caller may be speaking another protocol, so its later lines mustn't run as commands.
+      if reason is :unknown { return }
+      continue
+    }
+
+    connection.send("{reply}\n")
+  }
+}
+
+fn refusal(reason: Rejection) -> Text { "ERR {reason.name} {reason.explanation}\n" }
+
+fn respond(request: Request) -> Text {
+  match request {
+    :plug(place, bus) => {
+      change_depot(depot => depot.plug(place, bus))
+      "OK"
+    }
+    :status(name) => read_depot(depot => reports.status(depot, name))
+  }
+}
+
+pub fn send_goodbye(socket: net.Conn, reason: listener.EndReason) {
+  match reason {
+    :full => _ = Net.write(socket, "ERR full the server has too many callers\n")
+    :too_long => _ = Net.write(socket, "ERR too_long a line can have {max_line_size} bytes\n")
+    :draining | :idle | :stopped(_) | :closed | :aborted => {}
+  }
+}
