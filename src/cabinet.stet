@@ -14,3 +14,9 @@ pub fn Cabinet.plug(edit self, cable: Cable, take bus: Bus) {
   if @buses[cable] is not none { fail Rejection.occupied }
   @buses[cable] = bus
 }
+
+pub fn Cabinet.step(edit self) {
+  for edit slot in @buses {
+    if edit slot is some(bus) { bus.step() }
+  }
+}

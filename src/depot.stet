@@ -3,11 +3,12 @@ import ./bus { Bus }
 import ./cabinet { Cabinet }
 import ./layout { Layout, Place }
 import ./rejection { Rejection }
+import ./times { Time }
 
-pub type Depot { pub readonly cabinets: List<Cabinet> }
+pub type Depot { pub readonly cabinets: List<Cabinet>, pub readonly now: Time }
 
-pub fn Depot.new(layout: Layout) -> Depot {
-  Depot { cabinets: List.filled(layout.cabinets, Cabinet(layout)) }
+pub fn Depot.new(layout: Layout, now: Time) -> Depot {
+  Depot { cabinets: List.filled(layout.cabinets, Cabinet(layout)), now }
 }
 
 // Returns the cables that have a bus, in order.
@@ -34,4 +35,10 @@ pub fn Depot.plug(edit self, place: Place, take bus: Bus) {
   if place.cabinet >= @cabinets.size { fail Rejection.no_cable }
   if @find(bus.name) is not none { fail Rejection.duplicate }
   @cabinets[place.cabinet].plug(place.cable, bus)
+}
+
+// Lets ten seconds pass.
+pub fn Depot.step(edit self) {
+  @now += times.step
+  for edit cabinet in @cabinets { cabinet.step() }
 }

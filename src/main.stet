@@ -7,12 +7,16 @@ import ./depot { Depot }
 import ./layout { CabinetCount, CableCount, Layout }
 import ./state { Shared }
 import ./talk
+import ./times
+
+type StartTime = Text where times.parse_time_of_day(it) is not none, "has to be HH:MM"
 
 // Plays the charging cabinets of a bus depot.
 data Options is cli.Cli {
   listen: net.Address,         // where callers connect
   cabinets: CabinetCount = 4,  // how many cabinets the depot has
   cables: CableCount = 4,      // how many cables each cabinet has
+  start: StartTime = "20:00",  // the time on the depot's clock when it starts
 }
 
 // The exit code is 2 for a bad option, and 1 for any other failure.
@@ -20,7 +24,8 @@ fn main() {
   options = cli.read<Options>("depot")
   address = options.listen
   layout = Layout { cabinets: options.cabinets, cables: options.cables }
-  with Shared = state.new(Depot(layout)) {
+  start = times.parse_time_of_day(options.start) else panic("its type has checked it")
+  with Shared = state.new(Depot(layout, start)) {
     has_listened = listener.serve(
       address.host,
       address.port,

@@ -20,11 +20,17 @@ fn given(requests: [Str]) {
   for request in requests { expect ask(request).starts_with("OK") }
 }
 
+fn status_words(name: Str) -> List<Text> {
+  ask("STATUS {name}").lines()[1].words().map(word => copy word)
+}
+
+fn state_of(name: Str) -> Text { status_words(name)[2] }
+
 test "every caller sees the buses that are plugged in, in the order of their cables" {
   with_server(() => {
     given(["PLUG 42 B1 20", "PLUG night-7 A4 55 target=90 battery=300"])
     expect send("other", "STATUS").lines()
-      == ["OK 2", "night-7 A4 charge=55 target=90", "42 B1 charge=20 target=100"]
+      == ["OK 2", "night-7 A4 locking charge=55 target=90", "42 B1 locking charge=20 target=100"]
     expect ask("STATUS 42").starts_with("OK 1\n42 B1 ")
   })
 }
@@ -49,6 +55,12 @@ test "a refused request is told why, and changes nothing" {
       ("PLUG 7 E1 20", "no_cable"),
       ("PLUG 7 A1 20", "occupied"),
       ("PLUG 42 A2 20", "duplicate"),
+      ("PLUG 7 A2 20 volts=0", "bad"),
+      ("ADVANCE", "args"),
+      ("ADVANCE 10", "bad"),
+      ("ADVANCE 15s", "bad"),
+      ("ADVANCE 25h", "bad"),
+      ("ADVANCE 9223372036854775807h", "bad"),
       ("STATUS 7", "no_bus"),
     ] {
       expect ask(request).starts_with("ERR {reason} ")
@@ -88,5 +100,41 @@ test "a shutdown doesn't wait for an idle caller" {
     send_sigterm()
     expect since.exit_codes() == [0]
     expect checkpoint().at - since.at < 1_000
+  })
+}
+
+test "a new connection goes through its checks in thirty seconds" {
+  with_server(() => {
+    given(["PLUG 42 A1 20"])
+    for state in ["handshake", "insulation_test", "passed"] {
+      given(["ADVANCE 10s"])
+      expect state_of("42") == state
+    }
+  })
+}
+
+test "a bus fails its checks if its voltage is out of range or its insulation is weak" {
+  with_server(() => {
+    cases = [
+      ("volts=199", "failed_voltage"),
+      ("volts=200", "passed"),
+      ("volts=1000", "passed"),
+      ("volts=1001", "failed_voltage"),
+      ("volts=650 insulation=65", "passed"),
+      ("volts=651 insulation=65", "failed_insulation"),
+    ]
+    for i, (details, _) in cases {
+      given(["PLUG {i} {layout.cabinet_letter(i / 2)}{1 + i % 2} 100 {details}"])
+    }
+
+    given(["ADVANCE 1h"])
+    for i, (_, state) in cases { expect state_of("{i}") == state }
+  })
+}
+
+test "when callers move the clock at once, no step is lost" {
+  with_server(() => {
+    _ = simulate(only: [], () => tasks.map_index(3, i => send("c{i}", "ADVANCE 90m")))
+    expect ask("SITE").starts_with("OK time=2/00:30:00 ")
   })
 }

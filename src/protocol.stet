@@ -1,10 +1,12 @@
 // Parses a line into a request. README.md lists the commands.
 import ./battery { Battery, CapacityKwh, Percent }
 import ./bus { Bus, Name }
+import ./checks { Volts, Wiring }
 import ./layout { Place }
 import ./rejection { Rejection }
+import ./times
 
-pub type Request = plug(Place, Bus) | status(Name?)
+pub type Request = plug(Place, Bus) | status(Name?) | site | advance(steps: Int)
 
 pub fn parse(line: [u8]) -> Request {
   words = (line.utf8() else fail Rejection.unknown).words().list()
@@ -13,7 +15,9 @@ pub fn parse(line: [u8]) -> Request {
       :plug(layout.parse_place(place) else fail Rejection.bad, parse_bus(name, charge, words[4..]))
     ["STATUS"] => :status(none)
     ["STATUS", name] => :status(parse_name(name))
-    ["PLUG" | "STATUS", ..] => fail Rejection.args
+    ["SITE"] => :site
+    ["ADVANCE", span] => :advance(parse_steps(span))
+    ["PLUG" | "STATUS" | "SITE" | "ADVANCE", ..] => fail Rejection.args
     else => fail Rejection.unknown
   }
 }
@@ -22,6 +26,8 @@ pub fn parse(line: [u8]) -> Request {
 table Detail | default: Int {
   battery    | 400
   target     | 100
+  volts      | 650
+  insulation | 1_000
 }
 
 fn parse_details(words: [Str]) -> Map<Detail, Int> {
@@ -44,7 +50,23 @@ fn parse_bus(name: Str, charge: Str, words: [Str]) -> Bus {
     charge: Percent.of(parse_number(charge)) else fail Rejection.bad,
     target: Percent.of(details[:target]) else fail Rejection.bad,
   )
-  Bus { name: parse_name(name), battery }
+  wiring = Wiring {
+    volts: Volts.of(details[:volts]) else fail Rejection.bad,
+    insulation_kohm: Size.of(details[:insulation]) else fail Rejection.bad,
+  }
+
+  Bus(parse_name(name), battery, wiring)
+}
+
+// Reads a span such as 30s, 5m or 2h, which has to be a whole number of steps, and a day at most.
+fn parse_steps(word: Str) -> Int {
+  for (suffix, unit) in [("s", 1), ("m", times.minute), ("h", times.hour)] {
+    count = parse_number(word.strip_suffix(suffix) else continue)
+    if count > times.day / unit or count * unit % times.step != 0 { fail Rejection.bad }
+    return count * unit / times.step
+  }
+
+  fail Rejection.bad
 }
 
 fn parse_number(word: Str) -> Int { word.parse_digits(10) else fail Rejection.bad }

@@ -7,4 +7,5 @@ pub table Rejection | explanation: Str {
   occupied          | "another bus is on that cable"
   duplicate         | "a bus of that name is already plugged in"
   no_bus            | "no bus of that name is plugged in"
+  interrupted       | "the server stopped before it had finished"
 }

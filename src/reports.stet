@@ -3,6 +3,7 @@ import ./bus { Name }
 import ./depot { Depot }
 import ./layout { Place }
 import ./rejection { Rejection }
+import ./times
 
 fn listing(lines: [Text]) -> Text {
   var reply = "OK {lines.size}"
@@ -20,8 +21,12 @@ fn bus_line(depot: Depot, place: Place) -> Text {
   bus = depot.bus_at(place)
   battery = bus.battery
   fields: List<Text> = [
-    "{bus.name} {place.label()}",
+    "{bus.name} {place.label()} {bus.stage.name}",
     "charge={battery.percent_of(battery.charge)} target={battery.percent_of(battery.target)}",
   ]
   fields.join(" ")
+}
+
+pub fn site(depot: Depot) -> Text {
+  "OK time={times.label(depot.now)} buses={depot.occupied_places().size}"
 }

@@ -1,10 +1,12 @@
 // Handles one connection: it reads each line, carries it out and sends the reply.
 import net
+import tasks
 import server/listener
 import ./protocol { Request }
 import ./rejection { Rejection }
 import ./reports
 import ./state { change_depot, read_depot }
+import ./times
 
 const max_line_size = 1_024
 
@@ -40,7 +42,19 @@ fn respond(request: Request) -> Text {
       "OK"
     }
     :status(name) => read_depot(depot => reports.status(depot, name))
+    :site => read_depot(depot => reports.site(depot))
+    :advance(steps) => advance(steps)
   }
+}
+
+// Each step is a change of its own, so that other callers are served in between.
+fn advance(steps: Int) -> Text {
+  for _ in 0..steps {
+    if not tasks.yield_now() { fail Rejection.interrupted }
+    change_depot(depot => depot.step())
+  }
+
+  "OK time={times.label(read_depot(depot => depot.now))}"
 }
 
 pub fn send_goodbye(socket: net.Conn, reason: listener.EndReason) {
