@@ -1,21 +1,39 @@
-// A bus's battery.
+// A bus's battery, which accepts less power as it fills.
+import ./times
 
 pub type Percent = Int where 0 <= it <= 100
 pub type CapacityKwh = Int where 1 <= it <= 2_000
+pub type Kw = Int where 0 <= it <= 1_000_000
+pub type RatingKw = Int where 1 <= it <= 2_000  // The most that a battery or a module can handle.
 
-// Energy is counted in units of one kilowatt for ten seconds.
-const units_per_kwh = 360
+// Energy is counted in units of one kilowatt for one step of the clock, so nothing is rounded away.
+const units_per_kwh = times.hour / times.step
 pub type Energy = Int where 0 <= it <= 2_000 * units_per_kwh
+
+// Until a battery is `until` percent full, it accepts `share` percent of its rating.
+table Band | until: Percent | share: Percent {
+  bulk     | 70             | 100
+  easing   | 80             | 75
+  tapering | 90             | 50
+  topping  | 100            | 25
+}
 
 pub type Battery {
   pub readonly capacity_kwh: CapacityKwh,
+  pub readonly max_kw: RatingKw,
   pub readonly charge: Energy,
   pub readonly target: Energy,  // What the bus needs when it leaves. It may arrive with more.
 }
 
-pub fn Battery.new(capacity_kwh: CapacityKwh, charge: Percent, target: Percent) -> Battery {
+pub fn Battery.new(
+  capacity_kwh: CapacityKwh,
+  max_kw: RatingKw,
+  charge: Percent,
+  target: Percent,
+) -> Battery {
   Battery {
     capacity_kwh,
+    max_kw,
     charge: energy_at(capacity_kwh, charge),
     target: energy_at(capacity_kwh, target),
   }
@@ -28,4 +46,40 @@ fn energy_at(capacity_kwh: CapacityKwh, percent: Percent) -> Energy {
 
 pub fn Battery.percent_of(self, energy: Energy) -> Int {
   energy * 100 / (@capacity_kwh * units_per_kwh)
+}
+
+pub fn Battery.missing(self) -> Energy { max(@target - @charge, 0) }
+
+fn Battery.band_end(self, band: Band) -> Energy { energy_at(@capacity_kwh, band.until) }
+
+fn Battery.band_kw(self, band: Band) -> Kw { (@max_kw * band.share).ceil_div(100) }
+
+// Returns the most power that it can take for the next step.
+pub fn Battery.accepts(self) -> Kw {
+  band = Band.all.first_where(each => @charge < @band_end(each)) else return 0
+  min(@band_kw(band), @missing())
+}
+
+// Takes this much power for one step.
+pub fn Battery.fill(edit self, kw: Kw) {
+  require kw <= @accepts()
+
+  @charge += kw
+}
+
+// Returns how many steps it would take to reach the target, with `supply` all to itself.
+pub fn Battery.steps_to_target(self, supply: Kw) -> Int {
+  require supply > 0
+
+  var charge: Int = @charge, total = 0
+  for band in Band.all {
+    to_go = min(@band_end(band), @target) - charge
+    if to_go <= 0 { continue }
+    kw = min(@band_kw(band), supply)
+    steps = to_go.ceil_div(kw)
+    charge += steps * kw
+    total += steps
+  }
+
+  total
 }

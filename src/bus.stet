@@ -1,6 +1,8 @@
 // A bus that's plugged in.
-import ./battery { Battery }
+import ./battery { Battery, Kw }
 import ./checks { Stage, Wiring }
+import ./rejection { Rejection }
+import ./times { Time }
 
 pub type Name = Text where is_name(it)
 
@@ -13,6 +15,7 @@ pub type Bus {
   pub readonly battery: Battery,
   pub readonly wiring: Wiring,
   pub readonly stage: Stage = :locking,
+  pub readonly departure: Time? = none,
 }
 
 pub fn Bus.new(take name: Name, battery: Battery, wiring: Wiring) -> Bus {
@@ -20,3 +23,16 @@ pub fn Bus.new(take name: Name, battery: Battery, wiring: Wiring) -> Bus {
 }
 
 pub fn Bus.step(edit self) { @stage = checks.next_stage(@stage, @wiring) }
+
+pub fn Bus.is_leaving(self, now: Time) -> Bool { @departure is some(time) and time <= now }
+
+pub fn Bus.set_departure(edit self, time: Time, now: Time) {
+  if @is_leaving(now) { fail Rejection.leaving }
+  @departure = time
+}
+
+// Returns how many seconds it could wait and still reach its target, if it then had `supply` all to
+// itself. That's negative if it's too late already, and none if it has no departure.
+pub fn Bus.time_to_spare(self, now: Time, supply: Kw) -> Int? {
+  (try @departure) - now - @battery.steps_to_target(supply) * times.step
+}

@@ -5,10 +5,14 @@ import ./layout { Layout, Place }
 import ./rejection { Rejection }
 import ./times { Time }
 
-pub type Depot { pub readonly cabinets: List<Cabinet>, pub readonly now: Time }
+pub type Depot {
+  pub readonly layout: Layout,
+  pub readonly cabinets: List<Cabinet>,
+  pub readonly now: Time,
+}
 
 pub fn Depot.new(layout: Layout, now: Time) -> Depot {
-  Depot { cabinets: List.filled(layout.cabinets, Cabinet(layout)), now }
+  Depot { layout, cabinets: List.filled(layout.cabinets, Cabinet(layout)), now }
 }
 
 // Returns the cables that have a bus, in order.
@@ -37,8 +41,16 @@ pub fn Depot.plug(edit self, place: Place, take bus: Bus) {
   @cabinets[place.cabinet].plug(place.cable, bus)
 }
 
-// Lets ten seconds pass.
-pub fn Depot.step(edit self) {
+pub fn Depot.set_departure(edit self, name: Str, time: Time) {
+  place = @find(name) else fail Rejection.no_bus
+  @cabinets[place.cabinet].set_departure(place.cable, time, @now)
+}
+
+// Lets ten seconds pass, and returns the buses that left.
+pub fn Depot.step(edit self) -> ignorable List<Bus> {
   @now += times.step
-  for edit cabinet in @cabinets { cabinet.step() }
+  var departed = List<Bus>()
+  for edit cabinet in @cabinets { departed.append(cabinet.step(@now)) }
+
+  departed
 }

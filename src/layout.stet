@@ -1,10 +1,20 @@
 // How a depot is built, and how its cables are named.
+import ./battery { Kw, RatingKw }
 
 pub type CabinetCount = Int where 1 <= it <= 26  // There's one for each letter.
 pub type CableCount = Int where 1 <= it <= 12
+pub type ModuleCount = Int where 1 <= it <= 12
 
 // All of a depot's cabinets are alike.
-pub data Layout { cabinets: CabinetCount, cables: CableCount }
+pub data Layout {
+  cabinets: CabinetCount,
+  cables: CableCount,
+  modules: ModuleCount,
+  module_kw: RatingKw,
+}
+
+// Returns what a cabinet can give with all of its modules.
+pub fn Layout.cabinet_kw(self) -> Kw { @modules * @module_kw }
 
 // A cable's position in its cabinet, from 0.
 pub type Cable = Size

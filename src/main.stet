@@ -3,8 +3,9 @@ import cli
 import net
 import tasks
 import server/listener
+import ./battery { RatingKw }
 import ./depot { Depot }
-import ./layout { CabinetCount, CableCount, Layout }
+import ./layout { CabinetCount, CableCount, Layout, ModuleCount }
 import ./state { Shared }
 import ./talk
 import ./times
@@ -16,6 +17,8 @@ data Options is cli.Cli {
   listen: net.Address,         // where callers connect
   cabinets: CabinetCount = 4,  // how many cabinets the depot has
   cables: CableCount = 4,      // how many cables each cabinet has
+  modules: ModuleCount = 4,    // how many power modules each cabinet has
+  module_kw: RatingKw = 60,    // what one module can give
   start: StartTime = "20:00",  // the time on the depot's clock when it starts
 }
 
@@ -23,7 +26,13 @@ data Options is cli.Cli {
 fn main() {
   options = cli.read<Options>("depot")
   address = options.listen
-  layout = Layout { cabinets: options.cabinets, cables: options.cables }
+  layout = Layout {
+    cabinets: options.cabinets,
+    cables: options.cables,
+    modules: options.modules,
+    module_kw: options.module_kw,
+  }
+
   start = times.parse_time_of_day(options.start) else panic("its type has checked it")
   with Shared = state.new(Depot(layout, start)) {
     has_listened = listener.serve(

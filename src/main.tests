@@ -26,11 +26,19 @@ fn status_words(name: Str) -> List<Text> {
 
 fn state_of(name: Str) -> Text { status_words(name)[2] }
 
+// Returns the value of one `key=value` in a bus's status.
+fn field_of(name: Str, key: Str) -> Text {
+  status_words(name).filter_map(word => word.strip_prefix("{key}=").map(value => copy value))[0]
+}
+
 test "every caller sees the buses that are plugged in, in the order of their cables" {
   with_server(() => {
     given(["PLUG 42 B1 20", "PLUG night-7 A4 55 target=90 battery=300"])
-    expect send("other", "STATUS").lines()
-      == ["OK 2", "night-7 A4 locking charge=55 target=90", "42 B1 locking charge=20 target=100"]
+    expect send("other", "STATUS").lines() == [
+      "OK 2",
+      "night-7 A4 locking charge=55 target=90 accepts=150 departs=- spare=-",
+      "42 B1 locking charge=20 target=100 accepts=150 departs=- spare=-",
+    ]
     expect ask("STATUS 42").starts_with("OK 1\n42 B1 ")
   })
 }
@@ -56,6 +64,11 @@ test "a refused request is told why, and changes nothing" {
       ("PLUG 7 A1 20", "occupied"),
       ("PLUG 42 A2 20", "duplicate"),
       ("PLUG 7 A2 20 volts=0", "bad"),
+      ("PLUG 7 A2 20 max=0", "bad"),
+      ("DEPART 42", "args"),
+      ("DEPART 42 24:00", "bad"),
+      ("DEPART 7 06:00", "no_bus"),
+      ("UNPLUG 7", "no_bus"),
       ("ADVANCE", "args"),
       ("ADVANCE 10", "bad"),
       ("ADVANCE 15s", "bad"),
@@ -106,7 +119,7 @@ test "a shutdown doesn't wait for an idle caller" {
 test "a new connection goes through its checks in thirty seconds" {
   with_server(() => {
     given(["PLUG 42 A1 20"])
-    for state in ["handshake", "insulation_test", "passed"] {
+    for state in ["handshake", "insulation_test", "waiting"] {
       given(["ADVANCE 10s"])
       expect state_of("42") == state
     }
@@ -117,10 +130,10 @@ test "a bus fails its checks if its voltage is out of range or its insulation is
   with_server(() => {
     cases = [
       ("volts=199", "failed_voltage"),
-      ("volts=200", "passed"),
-      ("volts=1000", "passed"),
+      ("volts=200", "ready"),
+      ("volts=1000", "ready"),
       ("volts=1001", "failed_voltage"),
-      ("volts=650 insulation=65", "passed"),
+      ("volts=650 insulation=65", "ready"),
       ("volts=651 insulation=65", "failed_insulation"),
     ]
     for i, (details, _) in cases {
@@ -136,5 +149,33 @@ test "when callers move the clock at once, no step is lost" {
   with_server(() => {
     _ = simulate(only: [], () => tasks.map_index(3, i => send("c{i}", "ADVANCE 90m")))
     expect ask("SITE").starts_with("OK time=2/00:30:00 ")
+  })
+}
+
+test "time to spare is what's left before the departure after a charge at full power" {
+  with_server(() => {
+    given(["PLUG 42 A1 10 battery=300 target=60"])
+    expect ask("DEPART 42 06:00") == "OK departs=2/06:00:00"
+    expect field_of("42", "spare") == "540m"
+    expect ask("DEPART 42 20:45") == "OK departs=1/20:45:00"
+    expect field_of("42", "spare") == "-15m"
+  })
+}
+
+test "a bus leaves at its departure time, which frees its cable and its name" {
+  with_server(() => {
+    given(["PLUG 42 A1 100", "DEPART 42 21:00", "ADVANCE 3590s"])
+    expect state_of("42") == "ready"
+    given(["ADVANCE 10s", "PLUG 42 A1 50"])
+  })
+}
+
+test "a bus that's being unplugged can't be called back" {
+  with_server(() => {
+    given(["PLUG 42 A1 20", "UNPLUG 42"])
+    expect state_of("42") == "leaving"
+    expect ask("DEPART 42 06:00").starts_with("ERR leaving ")
+    given(["ADVANCE 10s"])
+    expect ask("STATUS") == "OK 0"
   })
 }

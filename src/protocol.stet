@@ -1,23 +1,32 @@
 // Parses a line into a request. README.md lists the commands.
-import ./battery { Battery, CapacityKwh, Percent }
+import ./battery { Battery, CapacityKwh, Percent, RatingKw }
 import ./bus { Bus, Name }
 import ./checks { Volts, Wiring }
 import ./layout { Place }
 import ./rejection { Rejection }
-import ./times
+import ./times { TimeOfDay }
 
-pub type Request = plug(Place, Bus) | status(Name?) | site | advance(steps: Int)
+pub type Request =
+  | plug(Place, Bus)
+  | depart(Name, TimeOfDay)
+  | unplug(Name)
+  | status(Name?)
+  | site
+  | advance(steps: Int)
 
 pub fn parse(line: [u8]) -> Request {
   words = (line.utf8() else fail Rejection.unknown).words().list()
   match words[..] {
     ["PLUG", name, place, charge, ..] =>
       :plug(layout.parse_place(place) else fail Rejection.bad, parse_bus(name, charge, words[4..]))
+    ["DEPART", name, time] =>
+      :depart(parse_name(name), times.parse_time_of_day(time) else fail Rejection.bad)
+    ["UNPLUG", name] => :unplug(parse_name(name))
     ["STATUS"] => :status(none)
     ["STATUS", name] => :status(parse_name(name))
     ["SITE"] => :site
     ["ADVANCE", span] => :advance(parse_steps(span))
-    ["PLUG" | "STATUS" | "SITE" | "ADVANCE", ..] => fail Rejection.args
+    ["PLUG" | "DEPART" | "UNPLUG" | "STATUS" | "SITE" | "ADVANCE", ..] => fail Rejection.args
     else => fail Rejection.unknown
   }
 }
@@ -25,6 +34,7 @@ pub fn parse(line: [u8]) -> Request {
 // What PLUG can say about a bus, as in `target=90`. The defaults are those of a usual city bus.
 table Detail | default: Int {
   battery    | 400
+  max        | 150
   target     | 100
   volts      | 650
   insulation | 1_000
@@ -47,6 +57,7 @@ fn parse_bus(name: Str, charge: Str, words: [Str]) -> Bus {
   details = parse_details(words)
   battery = Battery(
     capacity_kwh: CapacityKwh.of(details[:battery]) else fail Rejection.bad,
+    max_kw: RatingKw.of(details[:max]) else fail Rejection.bad,
     charge: Percent.of(parse_number(charge)) else fail Rejection.bad,
     target: Percent.of(details[:target]) else fail Rejection.bad,
   )

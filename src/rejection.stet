@@ -7,5 +7,6 @@ pub table Rejection | explanation: Str {
   occupied          | "another bus is on that cable"
   duplicate         | "a bus of that name is already plugged in"
   no_bus            | "no bus of that name is plugged in"
+  leaving           | "the bus is already leaving"
   interrupted       | "the server stopped before it had finished"
 }

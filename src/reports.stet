@@ -1,9 +1,9 @@
 // Words the replies that describe the depot.
-import ./bus { Name }
+import ./bus { Bus, Name }
 import ./depot { Depot }
 import ./layout { Place }
 import ./rejection { Rejection }
-import ./times
+import ./times { Time }
 
 fn listing(lines: [Text]) -> Text {
   var reply = "OK {lines.size}"
@@ -20,11 +20,21 @@ pub fn status(depot: Depot, only: Name?) -> Text {
 fn bus_line(depot: Depot, place: Place) -> Text {
   bus = depot.bus_at(place)
   battery = bus.battery
+  spare = bus.time_to_spare(depot.now, depot.layout.cabinet_kw())
   fields: List<Text> = [
-    "{bus.name} {place.label()} {bus.stage.name}",
+    "{bus.name} {place.label()} {activity(bus, depot.now)}",
     "charge={battery.percent_of(battery.charge)} target={battery.percent_of(battery.target)}",
+    "accepts={battery.accepts()}",
+    "departs={bus.departure.map(time => times.label(time)) else "-"}",
+    "spare={spare.map(seconds => "{seconds.floor_div(times.minute)}m") else "-"}",
   ]
   fields.join(" ")
+}
+
+fn activity(bus: Bus, now: Time) -> Str {
+  if bus.is_leaving(now) { return "leaving" }
+  if bus.stage is not :passed { return bus.stage.name }
+  if bus.battery.missing() == 0 { "ready" } else { "waiting" }
 }
 
 pub fn site(depot: Depot) -> Text {

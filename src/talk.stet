@@ -41,6 +41,15 @@ fn respond(request: Request) -> Text {
       change_depot(depot => depot.plug(place, bus))
       "OK"
     }
+    :depart(name, time_of_day) => change_depot(depot => {
+      time = times.next(time_of_day, depot.now)
+      depot.set_departure(name, time)
+      "OK departs={times.label(time)}"
+    })
+    :unplug(name) => {
+      change_depot(depot => depot.set_departure(name, depot.now))
+      "OK"
+    }
     :status(name) => read_depot(depot => reports.status(depot, name))
     :site => read_depot(depot => reports.site(depot))
     :advance(steps) => advance(steps)
@@ -51,7 +60,7 @@ fn respond(request: Request) -> Text {
 fn advance(steps: Int) -> Text {
   for _ in 0..steps {
     if not tasks.yield_now() { fail Rejection.interrupted }
-    change_depot(depot => depot.step())
+    _ = change_depot(depot => depot.step())
   }
 
   "OK time={times.label(read_depot(depot => depot.now))}"

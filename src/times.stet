@@ -20,6 +20,12 @@ pub fn parse_time_of_day(word: Str) -> TimeOfDay? {
   hours * hour + minutes * minute
 }
 
+// Returns the first time after `now` at which the clock shows `wanted`.
+pub fn next(wanted: TimeOfDay, now: Time) -> Time {
+  today = now - now % day + wanted
+  if today > now { today } else { today + day }
+}
+
 // Half past six on day 2 is 2/06:30:00.
 pub fn label(time: Time) -> Text {
   parts = [time % day / hour, time % hour / minute, time % minute]
@@ -29,3 +35,6 @@ pub fn label(time: Time) -> Text {
 expect parse_time_of_day("23:59") == day - minute
 expect parse_time_of_day(each("24:00", "06:60", "6:30", "06.30", "-1:30", "06:30:00")) is none
 expect label(day + 6 * hour + 30 * minute + step) == "2/06:30:10"
+expect next(6 * hour, 22 * hour) == day + 6 * hour
+expect next(6 * hour, day + hour) == day + 6 * hour
+expect next(6 * hour, 6 * hour) == day + 6 * hour

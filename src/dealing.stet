@@ -1,0 +1,93 @@
+// Decides which bus should have each of a cabinet's modules.
+import ./layout { Cable }
+
+// What the bus on one cable asks for: how many modules it could use, and its seconds to spare.
+pub data Bid { modules: Size, spare: Int }
+
+// For each module, the cable that it should feed.
+pub type Plan = List<Cable?>
+
+pub fn share_of(plan: [Cable?], cable: Cable) -> Size { plan.count(owner => owner == cable) }
+
+// Every module that's in use goes to a bus that asked for it.
+pub spec fn is_within_bids(plan: [Cable?], bids: [Bid]) -> Bool {
+  (every owner in plan {
+    if owner is some(cable) { cable < bids.size }
+  }) and every cable, bid in bids { plan.count(owner => owner == cable) <= bid.modules }
+}
+
+// A bus only gets fewer modules than it asked for if every module has gone to a bus with no more
+// time to spare than it has.
+pub spec fn favors_least_spare(plan: [Cable?], bids: [Bid]) -> Bool {
+  every cable, bid in bids {
+    if plan.count(owner => owner == cable) < bid.modules {
+      every owner in plan {
+        owner is some(winner) and winner < bids.size and bids[winner].spare <= bid.spare
+      }
+    }
+  }
+}
+
+// `connected` says where the modules are now. Moving one costs charging time, so a bus keeps what
+// it has unless it can't use it, or a bus with less time to spare can.
+pub fn deal(connected: [Cable?], bids: [Bid]) -> Plan {
+  claim result.size == connected.size
+  claim is_within_bids(result, bids)
+  claim favors_least_spare(result, bids)
+
+  var plan = without_surplus(connected, bids)
+  loop {
+    invariant plan.size == connected.size and is_within_bids(plan, bids)
+
+    needy = most_urgent_in_need(plan, bids) else return plan
+    index = easiest_to_give(plan, bids) else return plan
+    if plan[index] is some(holder) and bids[holder].spare <= bids[needy].spare { return plan }
+    plan[index] = needy
+  }
+}
+
+fn without_surplus(connected: [Cable?], bids: [Bid]) -> Plan {
+  claim result.size == connected.size and is_within_bids(result, bids)
+
+  var plan = Plan()
+  for index, owner in connected {
+    invariant plan.size == index and is_within_bids(plan, bids)
+
+    is_needed =
+      owner is some(cable) and cable < bids.size and share_of(plan, cable) < bids[cable].modules
+    plan.push(if is_needed { owner } else { none })
+  }
+
+  plan
+}
+
+spec fn is_most_urgent_in_need(choice: Cable?, plan: [Cable?], bids: [Bid]) -> Bool {
+  (if choice is some(best) {
+    best < bids.size and plan.count(owner => owner == best) < bids[best].modules
+  })
+    and every cable, bid in bids {
+      if plan.count(owner => owner == cable) < bid.modules {
+        choice is some(best) and bids[best].spare <= bid.spare
+      }
+    }
+}
+
+fn most_urgent_in_need(plan: [Cable?], bids: [Bid]) -> Cable? {
+  claim is_most_urgent_in_need(result, plan, bids)
+
+  var best: Cable? = none
+  for cable, bid in bids {
+    invariant is_most_urgent_in_need(best, plan, bids[..cable])
+
+    if share_of(plan, cable) >= bid.modules { continue }
+    if best is some(rival) and bids[rival].spare <= bid.spare { continue }
+    best = cable
+  }
+
+  best
+}
+
+// Returns a free module, or else one whose bus has the most time to spare.
+fn easiest_to_give(plan: [Cable?], bids: [Bid]) -> Size? {
+  plan.find(none) else plan.find_max_by(owner => bids[owner else panic("none is free")].spare)
+}
