@@ -36,3 +36,12 @@ pub fn Bus.set_departure(edit self, time: Time, now: Time) {
 pub fn Bus.time_to_spare(self, now: Time, supply: Kw) -> Int? {
   (try @departure) - now - @battery.steps_to_target(supply) * times.step
 }
+
+// A lower rank is served first. A bus with no departure comes after all that have one.
+pub fn Bus.rank(self, now: Time, supply: Kw) -> Int {
+  @time_to_spare(now, supply) else Int.max_value()
+}
+
+pub fn Bus.wanted_kw(self, now: Time) -> Kw {
+  if @stage is :passed and not @is_leaving(now) { @battery.accepts() } else { 0 }
+}

@@ -1,13 +1,36 @@
-// One cabinet, and the buses on its cables.
+// One cabinet: its power modules, and the buses on its cables.
 import ./bus { Bus }
+import ./dealing { Bid, Plan }
 import ./layout { Cable, Layout }
+import ./power_module { PowerModule }
 import ./rejection { Rejection }
 import ./times { Time }
 
-pub type Cabinet { pub readonly buses: List<Bus?> }  // There's an item for each cable.
+// A waiting bus loses spare time and a charging one doesn't. If close rivals competed at every
+// step, their module would do little but switch between them.
+const deal_interval = 5 * times.minute
+
+// How the modules were last dealt out, and when that's next due if no bus's needs change.
+data Deal { bids: List<Bid>, plan: Plan, expires: Time }
+
+pub type Cabinet {
+  layout: Layout,
+  pub readonly buses: List<Bus?>,  // There's an item for each cable.
+  pub readonly modules: List<PowerModule>,
+  deal: Deal,
+}
 
 pub fn Cabinet.new(layout: Layout) -> Cabinet {
-  Cabinet { buses: List.filled(layout.cables, none) }
+  Cabinet {
+    layout,
+    buses: List.filled(layout.cables, none),
+    modules: List.filled(layout.modules, PowerModule()),
+    deal: Deal {
+      bids: List.filled(layout.cables, no_bid),
+      plan: List.filled(layout.modules, none),
+      expires: 0,
+    },
+  }
 }
 
 pub fn Cabinet.plug(edit self, cable: Cable, take bus: Bus) {
@@ -18,6 +41,7 @@ pub fn Cabinet.plug(edit self, cable: Cable, take bus: Bus) {
 
 pub fn Cabinet.set_departure(edit self, cable: Cable, time: Time, now: Time) {
   edit bus = @buses[cable] else fail Rejection.no_bus
+  if bus.departure != time { @deal.expires = now }
   bus.set_departure(time, now)
 }
 
@@ -27,11 +51,38 @@ pub fn Cabinet.step(edit self, now: Time) -> List<Bus> {
     if edit slot is some(bus) { bus.step() }
   }
 
+  @deal.renew(@buses.map(slot => bid_of(slot, @layout, now)), @modules, now)
+  for index, goal in @deal.plan { @modules[index].head_for(goal) }
+
+  @release_buses(now)
+}
+
+const no_bid = Bid { modules: 0, spare: Int.max_value() }
+
+fn bid_of(slot: Bus?, layout: Layout, now: Time) -> Bid {
+  bus = slot else return no_bid
+  Bid {
+    modules: bus.wanted_kw(now).ceil_div(layout.module_kw),
+    spare: bus.rank(now, layout.cabinet_kw()),
+  }
+}
+
+fn Deal.renew(edit self, take bids: List<Bid>, modules: [PowerModule], now: Time) {
+  has_same_needs = every cable, bid in bids { bid.modules == @bids[cable].modules }
+  if has_same_needs and now < @expires { return }
+
+  plan = dealing.deal(modules.map(each => each.cable), bids)
+  self = Deal { bids, plan, expires: now + deal_interval }
+}
+
+// A cable stays locked until every module has been switched off it.
+fn Cabinet.release_buses(edit self, now: Time) -> List<Bus> {
   var departed = List<Bus>()
-  for edit slot in @buses {
-    if slot is some(bus) and bus.is_leaving(now) {
+  for cable in 0..@buses.size {
+    bus = @buses[cable] else continue
+    if bus.is_leaving(now) and @modules.all(each => each.cable != cable) {
       departed.push(bus)
-      slot = none
+      @buses[cable] = none
     }
   }
 

@@ -26,6 +26,9 @@ pub fn cabinet_letter(cabinet: Size) -> Char { Char(u8('A' + cabinet)) }
 
 pub fn Place.label(self) -> Text { "{cabinet_letter(@cabinet)}{@cable + 1}" }
 
+// The second module of the first cabinet is A.m2.
+pub fn module_label(cabinet: Size, index: Size) -> Text { "{cabinet_letter(cabinet)}.m{index + 1}" }
+
 // The place may not exist in a given depot.
 pub fn parse_place(word: Str) -> Place? {
   letter = try word.get(0)

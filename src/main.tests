@@ -36,8 +36,8 @@ test "every caller sees the buses that are plugged in, in the order of their cab
     given(["PLUG 42 B1 20", "PLUG night-7 A4 55 target=90 battery=300"])
     expect send("other", "STATUS").lines() == [
       "OK 2",
-      "night-7 A4 locking charge=55 target=90 accepts=150 departs=- spare=-",
-      "42 B1 locking charge=20 target=100 accepts=150 departs=- spare=-",
+      "night-7 A4 locking charge=55 target=90 accepts=150 modules=0 departs=- spare=-",
+      "42 B1 locking charge=20 target=100 accepts=150 modules=0 departs=- spare=-",
     ]
     expect ask("STATUS 42").starts_with("OK 1\n42 B1 ")
   })
@@ -177,5 +177,33 @@ test "a bus that's being unplugged can't be called back" {
     expect ask("DEPART 42 06:00").starts_with("ERR leaving ")
     given(["ADVANCE 10s"])
     expect ask("STATUS") == "OK 0"
+  })
+}
+
+// Returns the lines for the first cabinet's modules.
+fn first_modules() -> List<Text> { ask("MODULES").lines()[1..5].map(line => copy line) }
+
+test "a bus gets as many whole modules as it can use, once it has passed its checks" {
+  with_server(() => {
+    given(["PLUG 42 A1 20 max=121", "PLUG leaky A2 20 insulation=1", "ADVANCE 20s"])
+    expect field_of("42", "modules") == "0"
+    given(["ADVANCE 20s"])
+    expect first_modules() == [
+      "A.m1 connected bus=42",
+      "A.m2 connected bus=42",
+      "A.m3 connected bus=42",
+      "A.m4 open bus=-",
+    ]
+  })
+}
+
+test "modules go to the bus with the least time to spare, and not to the first to leave" {
+  with_server(() => {
+    given(["PLUG early A1 60", "DEPART early 05:00", "PLUG empty A2 5", "DEPART empty 05:30"])
+    given(["PLUG idle A3 0", "ADVANCE 1m"])
+    expect ["early", "empty", "idle"].map(name => field_of(name, "modules")) == ["1", "3", "0"]
+
+    given(["DEPART idle 23:00", "ADVANCE 20s"])
+    expect ["early", "empty", "idle"].map(name => field_of(name, "modules")) == ["0", "1", "3"]
   })
 }

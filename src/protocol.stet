@@ -11,6 +11,7 @@ pub type Request =
   | depart(Name, TimeOfDay)
   | unplug(Name)
   | status(Name?)
+  | modules
   | site
   | advance(steps: Int)
 
@@ -24,9 +25,11 @@ pub fn parse(line: [u8]) -> Request {
     ["UNPLUG", name] => :unplug(parse_name(name))
     ["STATUS"] => :status(none)
     ["STATUS", name] => :status(parse_name(name))
+    ["MODULES"] => :modules
     ["SITE"] => :site
     ["ADVANCE", span] => :advance(parse_steps(span))
-    ["PLUG" | "DEPART" | "UNPLUG" | "STATUS" | "SITE" | "ADVANCE", ..] => fail Rejection.args
+    ["PLUG" | "DEPART" | "UNPLUG" | "STATUS" | "MODULES" | "SITE" | "ADVANCE", ..] =>
+      fail Rejection.args
     else => fail Rejection.unknown
   }
 }

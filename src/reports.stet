@@ -2,6 +2,7 @@
 import ./bus { Bus, Name }
 import ./depot { Depot }
 import ./layout { Place }
+import ./power_module { PowerModule }
 import ./rejection { Rejection }
 import ./times { Time }
 
@@ -19,12 +20,14 @@ pub fn status(depot: Depot, only: Name?) -> Text {
 
 fn bus_line(depot: Depot, place: Place) -> Text {
   bus = depot.bus_at(place)
+  cabinet = depot.cabinets[place.cabinet]
   battery = bus.battery
   spare = bus.time_to_spare(depot.now, depot.layout.cabinet_kw())
   fields: List<Text> = [
     "{bus.name} {place.label()} {activity(bus, depot.now)}",
     "charge={battery.percent_of(battery.charge)} target={battery.percent_of(battery.target)}",
     "accepts={battery.accepts()}",
+    "modules={cabinet.modules.count(each => each.cable == place.cable)}",
     "departs={bus.departure.map(time => times.label(time)) else "-"}",
     "spare={spare.map(seconds => "{seconds.floor_div(times.minute)}m") else "-"}",
   ]
@@ -35,6 +38,25 @@ fn activity(bus: Bus, now: Time) -> Str {
   if bus.is_leaving(now) { return "leaving" }
   if bus.stage is not :passed { return bus.stage.name }
   if bus.battery.missing() == 0 { "ready" } else { "waiting" }
+}
+
+pub fn modules(depot: Depot) -> Text {
+  var lines = List<Text>()
+  for cabinet_index, cabinet in depot.cabinets {
+    for index, each in cabinet.modules {
+      name = each.cable.map(cable => depot.bus_at(Place { cabinet: cabinet_index, cable }).name)
+      lines.push(
+        "{layout.module_label(cabinet_index, index)} {module_activity(each)} bus={name else "-"}"
+      )
+    }
+  }
+
+  listing(lines)
+}
+
+fn module_activity(power_module: PowerModule) -> Str {
+  if power_module.is_switching { return "switching" }
+  if power_module.cable is none { "open" } else { "connected" }
 }
 
 pub fn site(depot: Depot) -> Text {

@@ -51,6 +51,7 @@ fn respond(request: Request) -> Text {
       "OK"
     }
     :status(name) => read_depot(depot => reports.status(depot, name))
+    :modules => read_depot(depot => reports.modules(depot))
     :site => read_depot(depot => reports.site(depot))
     :advance(steps) => advance(steps)
   }
