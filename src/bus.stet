@@ -22,7 +22,11 @@ pub fn Bus.new(take name: Name, battery: Battery, wiring: Wiring) -> Bus {
   Bus { name, battery, wiring }
 }
 
-pub fn Bus.step(edit self) { @stage = checks.next_stage(@stage, @wiring) }
+// Plays out a step in which it was given `kw`.
+pub fn Bus.step(edit self, kw: Kw) {
+  @battery.fill(kw)
+  @stage = checks.next_stage(@stage, @wiring)
+}
 
 pub fn Bus.is_leaving(self, now: Time) -> Bool { @departure is some(time) and time <= now }
 

@@ -1,4 +1,5 @@
 // One cabinet: its power modules, and the buses on its cables.
+import ./battery { Kw }
 import ./bus { Bus }
 import ./dealing { Bid, Plan }
 import ./layout { Cable, Layout }
@@ -33,6 +34,12 @@ pub fn Cabinet.new(layout: Layout) -> Cabinet {
   }
 }
 
+pub fn Cabinet.draw(self) -> Int { @modules.sum(each => each.kw) }
+
+pub fn power_on(modules: [PowerModule], cable: Cable) -> Int {
+  modules.sum(each => if each.cable == cable { each.kw } else { 0 })
+}
+
 pub fn Cabinet.plug(edit self, cable: Cable, take bus: Bus) {
   if cable >= @buses.size { fail Rejection.no_cable }
   if @buses[cable] is not none { fail Rejection.occupied }
@@ -45,10 +52,32 @@ pub fn Cabinet.set_departure(edit self, cable: Cable, time: Time, now: Time) {
   bus.set_departure(time, now)
 }
 
-// Plays out the step that ends at `now`, and returns the buses that left.
+pub fn Cabinet.turn_off(edit self) {
+  for edit each in @modules { each.drive(0) }
+}
+
+// Gives the bus on a cable as much more power as it and its modules can take, up to `budget`.
+// Returns how much that was.
+pub fn Cabinet.feed(edit self, cable: Cable, budget: Kw, now: Time) -> Kw {
+  bus = @buses[cable] else return 0
+  limit = min(budget, bus.wanted_kw(now) - power_on(@modules, cable))
+  var given = 0
+  for edit each in @modules {
+    if given < limit and each.can_feed(cable) and each.kw == 0 {
+      kw = min(@layout.module_kw, limit - given)
+      each.drive(kw)
+      given += kw
+    }
+  }
+
+  given
+}
+
+// Plays out the step that ends at `now`, and returns the buses that left. The modules are then
+// all off, until the depot shares out its allowance.
 pub fn Cabinet.step(edit self, now: Time) -> List<Bus> {
-  for edit slot in @buses {
-    if edit slot is some(bus) { bus.step() }
+  for cable in 0..@buses.size {
+    if edit @buses[cable] is some(bus) { bus.step(power_on(@modules, cable)) }
   }
 
   @deal.renew(@buses.map(slot => bid_of(slot, @layout, now)), @modules, now)

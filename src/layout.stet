@@ -11,6 +11,7 @@ pub data Layout {
   cables: CableCount,
   modules: ModuleCount,
   module_kw: RatingKw,
+  site_kw: Kw,  // The grid connection's limit, which no allowance can exceed.
 }
 
 // Returns what a cabinet can give with all of its modules.

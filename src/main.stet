@@ -3,7 +3,7 @@ import cli
 import net
 import tasks
 import server/listener
-import ./battery { RatingKw }
+import ./battery { Kw, RatingKw }
 import ./depot { Depot }
 import ./layout { CabinetCount, CableCount, Layout, ModuleCount }
 import ./state { Shared }
@@ -14,11 +14,12 @@ type StartTime = Text where times.parse_time_of_day(it) is not none, "has to be 
 
 // Plays the charging cabinets of a bus depot.
 data Options is cli.Cli {
-  listen: net.Address,         // where callers connect
+  listen: net.Address,  // where callers connect
   cabinets: CabinetCount = 4,  // how many cabinets the depot has
-  cables: CableCount = 4,      // how many cables each cabinet has
-  modules: ModuleCount = 4,    // how many power modules each cabinet has
-  module_kw: RatingKw = 60,    // what one module can give
+  cables: CableCount = 4,  // how many cables each cabinet has
+  modules: ModuleCount = 4,  // how many power modules each cabinet has
+  module_kw: RatingKw = 60,  // what one module can give
+  site_kw: Kw = 600,  // the most that the site can ever be allowed, and its allowance at first
   start: StartTime = "20:00",  // the time on the depot's clock when it starts
 }
 
@@ -31,6 +32,7 @@ fn main() {
     cables: options.cables,
     modules: options.modules,
     module_kw: options.module_kw,
+    site_kw: options.site_kw,
   }
 
   start = times.parse_time_of_day(options.start) else panic("its type has checked it")

@@ -36,8 +36,8 @@ test "every caller sees the buses that are plugged in, in the order of their cab
     given(["PLUG 42 B1 20", "PLUG night-7 A4 55 target=90 battery=300"])
     expect send("other", "STATUS").lines() == [
       "OK 2",
-      "night-7 A4 locking charge=55 target=90 accepts=150 modules=0 departs=- spare=-",
-      "42 B1 locking charge=20 target=100 accepts=150 modules=0 departs=- spare=-",
+      "night-7 A4 locking charge=55 target=90 kw=0 accepts=150 modules=0 departs=- spare=-",
+      "42 B1 locking charge=20 target=100 kw=0 accepts=150 modules=0 departs=- spare=-",
     ]
     expect ask("STATUS 42").starts_with("OK 1\n42 B1 ")
   })
@@ -69,6 +69,8 @@ test "a refused request is told why, and changes nothing" {
       ("DEPART 42 24:00", "bad"),
       ("DEPART 7 06:00", "no_bus"),
       ("UNPLUG 7", "no_bus"),
+      ("ALLOW -1", "bad"),
+      ("ALLOW 601", "over_limit"),
       ("ADVANCE", "args"),
       ("ADVANCE 10", "bad"),
       ("ADVANCE 15s", "bad"),
@@ -189,10 +191,10 @@ test "a bus gets as many whole modules as it can use, once it has passed its che
     expect field_of("42", "modules") == "0"
     given(["ADVANCE 20s"])
     expect first_modules() == [
-      "A.m1 connected bus=42",
-      "A.m2 connected bus=42",
-      "A.m3 connected bus=42",
-      "A.m4 open bus=-",
+      "A.m1 connected bus=42 kw=60",
+      "A.m2 connected bus=42 kw=60",
+      "A.m3 connected bus=42 kw=1",
+      "A.m4 open bus=- kw=0",
     ]
   })
 }
@@ -205,5 +207,75 @@ test "modules go to the bus with the least time to spare, and not to the first t
 
     given(["DEPART idle 23:00", "ADVANCE 20s"])
     expect ["early", "empty", "idle"].map(name => field_of(name, "modules")) == ["0", "1", "3"]
+  })
+}
+
+test "a module that's handed over is stopped, then switched, and only then started" {
+  with_server(() => {
+    given(["PLUG first A1 10 max=240", "ADVANCE 1m"])
+    given(["PLUG urgent A2 10 max=60", "DEPART urgent 23:00", "ADVANCE 10s"])
+    for expected in [
+      "A.m1 connected bus=first kw=60",
+      "A.m1 switching bus=first kw=0",
+      "A.m1 switching bus=urgent kw=0",
+      "A.m1 connected bus=urgent kw=60",
+    ] {
+      given(["ADVANCE 10s"])
+      expect first_modules().count(line => line.ends_with(" bus=first kw=60")) >= 3
+      expect first_modules().has(expected)
+    }
+  })
+}
+
+test "modules pass to the next bus as a battery fills and accepts less" {
+  with_server(() => {
+    given(["PLUG first A1 65 battery=120 max=240", "DEPART first 21:00"])
+    given(["PLUG next A2 0 battery=2000 max=240"])
+    for (span, first, next) in [
+      ("1m", 240, 0),
+      ("3m", 180, 60),
+      ("5m", 120, 120),
+      ("6m", 60, 180),
+      ("15m", 0, 240),
+    ] {
+      given(["ADVANCE {span}"])
+      expect [field_of("first", "kw"), field_of("next", "kw")] == ["{first}", "{next}"]
+    }
+
+    expect state_of("first") == "ready"
+  })
+}
+
+test "a lower allowance takes effect at once, and is taken from the buses that can best wait" {
+  with_server(() => {
+    given(["PLUG late A1 20", "DEPART late 08:00", "PLUG soon B1 20", "DEPART soon 04:00"])
+    given(["PLUG spare C1 20", "ADVANCE 1m"])
+    for (allowance, powers) in [(200, "150 50 0"), (0, "0 0 0"), (450, "150 150 150")] {
+      expect ask("ALLOW {allowance}") == "OK draw={allowance}"
+      expect ["soon", "late", "spare"].map(name => field_of(name, "kw")).join(" ") == powers
+    }
+
+    expect ask("SITE") == "OK time=1/20:01:00 draw=450 allowance=450 limit=600 buses=3"
+  })
+}
+
+test "a bus that's unplugged while it's charging stays until its modules are off it" {
+  with_server(() => {
+    given(["PLUG 42 A1 20", "ADVANCE 1m", "UNPLUG 42", "ADVANCE 10s"])
+    expect [field_of("42", "kw"), field_of("42", "modules")] == ["0", "3"]
+    given(["ADVANCE 10s"])
+    expect ask("STATUS") == "OK 0"
+  })
+}
+
+test "two buses with the same time to spare lose little of it to switching" {
+  with_server(() => {
+    for (name, cable) in [("a", "A1"), ("b", "A2")] {
+      given(["PLUG {name} {cable} 0 battery=1000 max=240", "DEPART {name} 10:00"])
+    }
+
+    // With no switching at all, 240 kW for four hours would be 48 percent each.
+    given(["ADVANCE 4h"])
+    for name in ["a", "b"] { expect field_of(name, "charge").to_int() is some(45..=48) }
   })
 }

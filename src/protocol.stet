@@ -1,5 +1,5 @@
 // Parses a line into a request. README.md lists the commands.
-import ./battery { Battery, CapacityKwh, Percent, RatingKw }
+import ./battery { Battery, CapacityKwh, Kw, Percent, RatingKw }
 import ./bus { Bus, Name }
 import ./checks { Volts, Wiring }
 import ./layout { Place }
@@ -10,6 +10,7 @@ pub type Request =
   | plug(Place, Bus)
   | depart(Name, TimeOfDay)
   | unplug(Name)
+  | allow(Kw)
   | status(Name?)
   | modules
   | site
@@ -23,12 +24,13 @@ pub fn parse(line: [u8]) -> Request {
     ["DEPART", name, time] =>
       :depart(parse_name(name), times.parse_time_of_day(time) else fail Rejection.bad)
     ["UNPLUG", name] => :unplug(parse_name(name))
+    ["ALLOW", kw] => :allow(Kw.of(parse_number(kw)) else fail Rejection.bad)
     ["STATUS"] => :status(none)
     ["STATUS", name] => :status(parse_name(name))
     ["MODULES"] => :modules
     ["SITE"] => :site
     ["ADVANCE", span] => :advance(parse_steps(span))
-    ["PLUG" | "DEPART" | "UNPLUG" | "STATUS" | "MODULES" | "SITE" | "ADVANCE", ..] =>
+    ["PLUG" | "DEPART" | "UNPLUG" | "ALLOW" | "STATUS" | "MODULES" | "SITE" | "ADVANCE", ..] =>
       fail Rejection.args
     else => fail Rejection.unknown
   }

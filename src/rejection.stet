@@ -8,5 +8,6 @@ pub table Rejection | explanation: Str {
   duplicate         | "a bus of that name is already plugged in"
   no_bus            | "no bus of that name is plugged in"
   leaving           | "the bus is already leaving"
+  over_limit        | "that's more than the site's grid connection can carry"
   interrupted       | "the server stopped before it had finished"
 }

@@ -1,5 +1,6 @@
 // Words the replies that describe the depot.
 import ./bus { Bus, Name }
+import ./cabinet { power_on }
 import ./depot { Depot }
 import ./layout { Place }
 import ./power_module { PowerModule }
@@ -21,12 +22,13 @@ pub fn status(depot: Depot, only: Name?) -> Text {
 fn bus_line(depot: Depot, place: Place) -> Text {
   bus = depot.bus_at(place)
   cabinet = depot.cabinets[place.cabinet]
+  kw = power_on(cabinet.modules, place.cable)
   battery = bus.battery
   spare = bus.time_to_spare(depot.now, depot.layout.cabinet_kw())
   fields: List<Text> = [
-    "{bus.name} {place.label()} {activity(bus, depot.now)}",
+    "{bus.name} {place.label()} {activity(bus, kw, depot.now)}",
     "charge={battery.percent_of(battery.charge)} target={battery.percent_of(battery.target)}",
-    "accepts={battery.accepts()}",
+    "kw={kw} accepts={battery.accepts()}",
     "modules={cabinet.modules.count(each => each.cable == place.cable)}",
     "departs={bus.departure.map(time => times.label(time)) else "-"}",
     "spare={spare.map(seconds => "{seconds.floor_div(times.minute)}m") else "-"}",
@@ -34,10 +36,10 @@ fn bus_line(depot: Depot, place: Place) -> Text {
   fields.join(" ")
 }
 
-fn activity(bus: Bus, now: Time) -> Str {
+fn activity(bus: Bus, kw: Int, now: Time) -> Str {
   if bus.is_leaving(now) { return "leaving" }
   if bus.stage is not :passed { return bus.stage.name }
-  if bus.battery.missing() == 0 { "ready" } else { "waiting" }
+  if bus.battery.missing() == 0 { "ready" } else if kw > 0 { "charging" } else { "waiting" }
 }
 
 pub fn modules(depot: Depot) -> Text {
@@ -46,7 +48,7 @@ pub fn modules(depot: Depot) -> Text {
     for index, each in cabinet.modules {
       name = each.cable.map(cable => depot.bus_at(Place { cabinet: cabinet_index, cable }).name)
       lines.push(
-        "{layout.module_label(cabinet_index, index)} {module_activity(each)} bus={name else "-"}"
+        "{layout.module_label(cabinet_index, index)} {module_activity(each)} bus={name else "-"} kw={each.kw}"
       )
     }
   }
@@ -60,5 +62,6 @@ fn module_activity(power_module: PowerModule) -> Str {
 }
 
 pub fn site(depot: Depot) -> Text {
-  "OK time={times.label(depot.now)} buses={depot.occupied_places().size}"
+  power = "draw={depot.draw()} allowance={depot.allowance} limit={depot.layout.site_kw}"
+  "OK time={times.label(depot.now)} {power} buses={depot.occupied_places().size}"
 }

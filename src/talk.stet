@@ -50,6 +50,10 @@ fn respond(request: Request) -> Text {
       change_depot(depot => depot.set_departure(name, depot.now))
       "OK"
     }
+    :allow(kw) => change_depot(depot => {
+      depot.set_allowance(kw)
+      "OK draw={depot.draw()}"
+    })
     :status(name) => read_depot(depot => reports.status(depot, name))
     :modules => read_depot(depot => reports.modules(depot))
     :site => read_depot(depot => reports.site(depot))
