@@ -50,6 +50,9 @@ pub fn Battery.percent_of(self, energy: Energy) -> Int {
 
 pub fn Battery.missing(self) -> Energy { max(@target - @charge, 0) }
 
+// This rounds up, so that a battery that's short never seems to be missing nothing.
+pub fn Battery.missing_kwh(self) -> Int { @missing().ceil_div(units_per_kwh) }
+
 fn Battery.band_end(self, band: Band) -> Energy { energy_at(@capacity_kwh, band.until) }
 
 fn Battery.band_kw(self, band: Band) -> Kw { (@max_kw * band.share).ceil_div(100) }

@@ -279,3 +279,37 @@ test "two buses with the same time to spare lose little of it to switching" {
     for name in ["a", "b"] { expect field_of(name, "charge").to_int() is some(45..=48) }
   })
 }
+
+test "a lower allowance shows which buses will leave short, and by how much" {
+  with_server(() => {
+    given(["PLUG 42 A1 10 target=60", "DEPART 42 22:00", "PLUG 7 B1 50", "DEPART 7 08:00"])
+    given(["PLUG parked C1 0"])
+    expect ask("SHORT") == "OK 0"
+
+    // 60 kW for two hours, less 40 seconds for the checks and the switch, is 119.3 of 200 kWh.
+    given(["ALLOW 60"])
+    expect ask("SHORT") == "OK 1\n42 departs=1/22:00:00 charge=39 target=60 short_kwh=81"
+    expect ask("SITE").starts_with("OK time=1/20:00:00 ")
+
+    given(["ADVANCE 2h"])
+    expect field_of("42", "charge") == "39"
+  })
+}
+
+test "a bus that will fail its checks is known to be short before it does" {
+  with_server(() => {
+    given(["PLUG leaky A1 99 insulation=1", "DEPART leaky 06:00"])
+    expect ask("SHORT") == "OK 1\nleaky departs=2/06:00:00 charge=99 target=100 short_kwh=4"
+  })
+}
+
+test "buses that each have time to spare are short if they don't have enough between them" {
+  with_server(() => {
+    for name in ["1", "2"] {
+      given(["PLUG {name} A{name} 10 target=70 max=240", "DEPART {name} 21:30"])
+      expect field_of(name, "spare") == "30m"
+    }
+
+    expect ask("SHORT").starts_with("OK 2\n")
+  })
+}

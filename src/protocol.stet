@@ -12,6 +12,7 @@ pub type Request =
   | unplug(Name)
   | allow(Kw)
   | status(Name?)
+  | short
   | modules
   | site
   | advance(steps: Int)
@@ -27,11 +28,14 @@ pub fn parse(line: [u8]) -> Request {
     ["ALLOW", kw] => :allow(Kw.of(parse_number(kw)) else fail Rejection.bad)
     ["STATUS"] => :status(none)
     ["STATUS", name] => :status(parse_name(name))
+    ["SHORT"] => :short
     ["MODULES"] => :modules
     ["SITE"] => :site
     ["ADVANCE", span] => :advance(parse_steps(span))
-    ["PLUG" | "DEPART" | "UNPLUG" | "ALLOW" | "STATUS" | "MODULES" | "SITE" | "ADVANCE", ..] =>
-      fail Rejection.args
+    [
+      "PLUG" | "DEPART" | "UNPLUG" | "ALLOW" | "STATUS" | "SHORT" | "MODULES" | "SITE" | "ADVANCE",
+      ..,
+    ] => fail Rejection.args
     else => fail Rejection.unknown
   }
 }

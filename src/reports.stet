@@ -1,4 +1,5 @@
 // Words the replies that describe the depot.
+import ./battery { Battery }
 import ./bus { Bus, Name }
 import ./cabinet { power_on }
 import ./depot { Depot }
@@ -23,23 +24,38 @@ fn bus_line(depot: Depot, place: Place) -> Text {
   bus = depot.bus_at(place)
   cabinet = depot.cabinets[place.cabinet]
   kw = power_on(cabinet.modules, place.cable)
-  battery = bus.battery
   spare = bus.time_to_spare(depot.now, depot.layout.cabinet_kw())
   fields: List<Text> = [
     "{bus.name} {place.label()} {activity(bus, kw, depot.now)}",
-    "charge={battery.percent_of(battery.charge)} target={battery.percent_of(battery.target)}",
-    "kw={kw} accepts={battery.accepts()}",
+    charge_fields(bus.battery),
+    "kw={kw} accepts={bus.battery.accepts()}",
     "modules={cabinet.modules.count(each => each.cable == place.cable)}",
-    "departs={bus.departure.map(time => times.label(time)) else "-"}",
+    departure_field(bus),
     "spare={spare.map(seconds => "{seconds.floor_div(times.minute)}m") else "-"}",
   ]
   fields.join(" ")
+}
+
+fn charge_fields(battery: Battery) -> Text {
+  "charge={battery.percent_of(battery.charge)} target={battery.percent_of(battery.target)}"
+}
+
+fn departure_field(bus: Bus) -> Text {
+  "departs={bus.departure.map(time => times.label(time)) else "-"}"
 }
 
 fn activity(bus: Bus, kw: Int, now: Time) -> Str {
   if bus.is_leaving(now) { return "leaving" }
   if bus.stage is not :passed { return bus.stage.name }
   if bus.battery.missing() == 0 { "ready" } else if kw > 0 { "charging" } else { "waiting" }
+}
+
+pub fn short(buses: [Bus]) -> Text {
+  listing(buses.map(bus => "{bus.name} {departure_field(bus)} {outcome_fields(bus.battery)}"))
+}
+
+fn outcome_fields(battery: Battery) -> Text {
+  "{charge_fields(battery)} short_kwh={battery.missing_kwh()}"
 }
 
 pub fn modules(depot: Depot) -> Text {

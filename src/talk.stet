@@ -1,7 +1,9 @@
 // Handles one connection: it reads each line, carries it out and sends the reply.
+import cores
 import net
 import tasks
 import server/listener
+import ./forecast
 import ./protocol { Request }
 import ./rejection { Rejection }
 import ./reports
@@ -55,6 +57,13 @@ fn respond(request: Request) -> Text {
       "OK draw={depot.draw()}"
     })
     :status(name) => read_depot(depot => reports.status(depot, name))
+    :short => {
+      // A large depot's forecast takes a while, so it runs on another thread.
+      snapshot = read_depot(depot => depot)
+      reports.short(
+        cores.compute(() => forecast.short_buses(snapshot)) else fail Rejection.interrupted
+      )
+    }
     :modules => read_depot(depot => reports.modules(depot))
     :site => read_depot(depot => reports.site(depot))
     :advance(steps) => advance(steps)
