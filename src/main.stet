@@ -6,6 +6,7 @@ import server/listener
 import ./battery { Kw, RatingKw }
 import ./depot { Depot }
 import ./layout { CabinetCount, CableCount, Layout, ModuleCount }
+import ./pacing { Speed }
 import ./state { Shared }
 import ./talk
 import ./times
@@ -21,12 +22,13 @@ data Options is cli.Cli {
   module_kw: RatingKw = 60,  // what one module can give
   site_kw: Kw = 600,  // the most that the site can ever be allowed, and its allowance at first
   start: StartTime = "20:00",  // the time on the depot's clock when it starts
+  speed: Speed = 60,  // depot seconds per real second, or 0 to move only by ADVANCE
 }
 
 // The exit code is 2 for a bad option, and 1 for any other failure.
 fn main() {
   options = cli.read<Options>("depot")
-  address = options.listen
+  (address, speed) = (options.listen, options.speed)
   layout = Layout {
     cabinets: options.cabinets,
     cables: options.cables,
@@ -44,6 +46,7 @@ fn main() {
       port => Console.line("listening on {address.line_with_port(port)}"),
       connection => talk.handle_connection(edit connection),
       talk.send_goodbye,
+      background: () => pacing.keep_time(speed),
     )
     if not has_listened { tasks.quit(1) }
   }

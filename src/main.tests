@@ -1,11 +1,14 @@
 // These tests run the real main on a simulated network and clock.
 import tasks
-import server/scenarios { checkpoint, send_sigterm, write_bytes }
+import server/scenarios { checkpoint, send_sigterm, wait, write_bytes }
 
 with scenarios
 
-fn with_server(scenario: fn()) {
-  scenarios.run(main, settings: ["--listen", "127.0.0.1:8090"], scenario)
+// Its clock only moves by ADVANCE.
+fn with_server(scenario: fn()) { with_server_at_speed(0, scenario) }
+
+fn with_server_at_speed(speed: Int, scenario: fn()) {
+  scenarios.run(main, settings: ["--listen", "127.0.0.1:8090", "--speed", "{speed}"], scenario)
 }
 
 // Sends a request on the named connection, which stays open, and returns the reply.
@@ -108,8 +111,8 @@ test "when callers want the same cable at once, only one gets it" {
   })
 }
 
-test "a shutdown doesn't wait for an idle caller" {
-  with_server(() => {
+test "a shutdown doesn't wait for an idle caller, or for the clock" {
+  with_server_at_speed(each(0, 1), () => {
     given(["STATUS"])
     since = checkpoint()
     send_sigterm()
@@ -311,5 +314,14 @@ test "buses that each have time to spare are short if they don't have enough bet
     }
 
     expect ask("SHORT").starts_with("OK 2\n")
+  })
+}
+
+test "the clock runs by itself at the chosen speed, and the buses charge as it does" {
+  with_server_at_speed(60, () => {
+    given(["PLUG 42 A1 10 battery=300"])
+    wait(61s)
+    expect field_of("42", "charge") == "60"
+    expect ask("SITE").starts_with("OK time=1/21:01:")
   })
 }

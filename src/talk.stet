@@ -1,9 +1,9 @@
 // Handles one connection: it reads each line, carries it out and sends the reply.
 import cores
 import net
-import tasks
 import server/listener
 import ./forecast
+import ./pacing
 import ./protocol { Request }
 import ./rejection { Rejection }
 import ./reports
@@ -66,18 +66,11 @@ fn respond(request: Request) -> Text {
     }
     :modules => read_depot(depot => reports.modules(depot))
     :site => read_depot(depot => reports.site(depot))
-    :advance(steps) => advance(steps)
+    :advance(steps) => {
+      pacing.advance(steps)
+      "OK time={times.label(read_depot(depot => depot.now))}"
+    }
   }
-}
-
-// Each step is a change of its own, so that other callers are served in between.
-fn advance(steps: Int) -> Text {
-  for _ in 0..steps {
-    if not tasks.yield_now() { fail Rejection.interrupted }
-    _ = change_depot(depot => depot.step())
-  }
-
-  "OK time={times.label(read_depot(depot => depot.now))}"
 }
 
 pub fn send_goodbye(socket: net.Conn, reason: listener.EndReason) {
