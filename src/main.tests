@@ -74,6 +74,8 @@ test "a refused request is told why, and changes nothing" {
       ("UNPLUG 7", "no_bus"),
       ("ALLOW -1", "bad"),
       ("ALLOW 601", "over_limit"),
+      ("WATCH 0", "bad"),
+      ("WATCH 3", "bad"),
       ("ADVANCE", "args"),
       ("ADVANCE 10", "bad"),
       ("ADVANCE 15s", "bad"),
@@ -323,5 +325,48 @@ test "the clock runs by itself at the chosen speed, and the buses charge as it d
     wait(61s)
     expect field_of("42", "charge") == "60"
     expect ask("SITE").starts_with("OK time=1/21:01:")
+  })
+}
+
+// Returns the lines that arrive on a connection without its asking.
+fn receive(connection: Str) -> List<Text> {
+  write_bytes(connection, "", 1s).bytes().utf8_lossy().lines().map(line => copy line)
+}
+
+test "a watcher is told what happens to a bus from its arrival to its departure" {
+  with_server(() => {
+    expect send("watcher", "WATCH") == "OK"
+    given(["PLUG 42 A1 10 battery=100 max=60 target=30", "DEPART 42 21:00", "ALLOW 500"])
+    given(["ADVANCE 2h"])
+    expect receive("watcher") == [
+      "EVENT 1 1/20:00:00 plugged bus=42 cable=A1",
+      "EVENT 2 1/20:00:00 scheduled bus=42 departs=1/21:00:00",
+      "EVENT 3 1/20:00:00 allowance kw=500",
+      "EVENT 4 1/20:00:30 passed bus=42",
+      "EVENT 5 1/20:00:30 switched module=A.m1 from=- to=42",
+      "EVENT 6 1/20:10:40 progress bus=42 charge=20",
+      "EVENT 7 1/20:20:40 ready bus=42 charge=30",
+      "EVENT 8 1/20:20:50 switched module=A.m1 from=42 to=-",
+      "EVENT 9 1/21:00:00 left bus=42 charge=30 target=30 short_kwh=0",
+    ]
+  })
+}
+
+test "a watcher can start from an earlier event, stay silent for long, and still send commands" {
+  with_server(() => {
+    given(["PLUG 42 A1 10 volts=100", "ADVANCE 1m"])
+    expect send("watcher", "WATCH 2") == "OK\nEVENT 2 1/20:00:20 failed_voltage bus=42"
+    wait(1h)
+    expect send("watcher", "ALLOW 5") == "OK draw=0\nEVENT 3 1/20:01:00 allowance kw=5"
+  })
+}
+
+test "when callers act at once, each watcher gets every event once, in the same order" {
+  with_server(() => {
+    for watcher in ["one", "two"] { expect send(watcher, "WATCH") == "OK" }
+    _ = simulate(only: [], () => tasks.map_index(3, i => send("c{i}", "PLUG {i} A{i + 1} 20")))
+    events = receive("one")
+    expect events.map(event => event.first_bytes(8)) == ["EVENT 1 ", "EVENT 2 ", "EVENT 3 "]
+    expect receive("two") == events
   })
 }

@@ -15,6 +15,7 @@ pub type Request =
   | short
   | modules
   | site
+  | watch(from: Int?)
   | advance(steps: Int)
 
 pub fn parse(line: [u8]) -> Request {
@@ -31,13 +32,17 @@ pub fn parse(line: [u8]) -> Request {
     ["SHORT"] => :short
     ["MODULES"] => :modules
     ["SITE"] => :site
+    ["WATCH"] => :watch(none)
+    ["WATCH", from] => :watch(parse_number(from))
     ["ADVANCE", span] => :advance(parse_steps(span))
-    [
-      "PLUG" | "DEPART" | "UNPLUG" | "ALLOW" | "STATUS" | "SHORT" | "MODULES" | "SITE" | "ADVANCE",
-      ..,
-    ] => fail Rejection.args
+    [word, ..] if is_command(word) => fail Rejection.args
     else => fail Rejection.unknown
   }
+}
+
+fn is_command(word: Str) -> Bool {
+  word is "PLUG" | "DEPART" | "UNPLUG" | "ALLOW" | "STATUS" | "SHORT" | "MODULES" | "SITE" | "WATCH"
+    | "ADVANCE"
 }
 
 // What PLUG can say about a bus, as in `target=90`. The defaults are those of a usual city bus.

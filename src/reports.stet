@@ -40,7 +40,7 @@ fn charge_fields(battery: Battery) -> Text {
   "charge={battery.percent_of(battery.charge)} target={battery.percent_of(battery.target)}"
 }
 
-fn departure_field(bus: Bus) -> Text {
+pub fn departure_field(bus: Bus) -> Text {
   "departs={bus.departure.map(time => times.label(time)) else "-"}"
 }
 
@@ -54,7 +54,7 @@ pub fn short(buses: [Bus]) -> Text {
   listing(buses.map(bus => "{bus.name} {departure_field(bus)} {outcome_fields(bus.battery)}"))
 }
 
-fn outcome_fields(battery: Battery) -> Text {
+pub fn outcome_fields(battery: Battery) -> Text {
   "{charge_fields(battery)} short_kwh={battery.missing_kwh()}"
 }
 
@@ -62,14 +62,19 @@ pub fn modules(depot: Depot) -> Text {
   var lines = List<Text>()
   for cabinet_index, cabinet in depot.cabinets {
     for index, each in cabinet.modules {
-      name = each.cable.map(cable => depot.bus_at(Place { cabinet: cabinet_index, cable }).name)
-      lines.push(
-        "{layout.module_label(cabinet_index, index)} {module_activity(each)} bus={name else "-"} kw={each.kw}"
-      )
+      label = layout.module_label(cabinet_index, index)
+      name = bus_on_module(depot, cabinet_index, index)
+      lines.push("{label} {module_activity(each)} bus={name} kw={each.kw}")
     }
   }
 
   listing(lines)
+}
+
+// Returns the bus's name, or a dash if the module's switch is open.
+pub fn bus_on_module(depot: Depot, cabinet: Size, index: Size) -> Text {
+  cable = depot.cabinets[cabinet].modules[index].cable else return "-"
+  depot.bus_at(Place { cabinet, cable }).name
 }
 
 fn module_activity(power_module: PowerModule) -> Str {

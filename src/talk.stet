@@ -7,10 +7,11 @@ import ./pacing
 import ./protocol { Request }
 import ./rejection { Rejection }
 import ./reports
-import ./state { change_depot, read_depot }
+import ./state { change_depot, event_added, read_depot, read_journal }
 import ./times
 
 const max_line_size = 1_024
+const events_per_write = 200
 
 pub const options: listener.Options = listener.Options {
   idle_timeout: 10m,
@@ -20,10 +21,10 @@ pub const options: listener.Options = listener.Options {
 }
 
 pub fn handle_connection(edit connection: listener.Connection) {
+  var next_event: Int? = none  // Once the caller is watching, this is the first that it hasn't had.
   loop {
-    connection.mark_idle()  // A shutdown doesn't wait for a connection that is between requests.
-    line = connection.read_line(max_line_size)
-    reply = respond(protocol.parse(line)) catch reason {
+    line = next_line(edit connection, edit next_event)
+    reply = respond(protocol.parse(line), edit next_event) catch reason {
       connection.send(refusal(reason))
 
       // The caller may be speaking another protocol, so its later lines mustn't run as commands.
@@ -35,9 +36,44 @@ pub fn handle_connection(edit connection: listener.Connection) {
   }
 }
 
+// A watcher is sent events while it's waited for. It only has a position in the journal, so a slow
+// one holds up nobody else.
+fn next_line(edit connection: listener.Connection, edit next_event: Int?) -> List<u8> {
+  edit position = next_event else {
+    connection.mark_idle()  // A shutdown doesn't wait for a connection that is between requests.
+    return connection.read_line(max_line_size)
+  }
+
+  // A watcher may only listen, but a line that it has begun still has to arrive in time.
+  connection.idle_timeout = forever
+  connection.read_timeout = options.idle_timeout
+  loop {
+    position = send_events(edit connection, position)
+    connection.mark_idle()
+    return connection.read_line_or(
+      max_line_size,
+      event_added,
+      () => read_journal(journal => journal.next_number > position),
+    ) else continue
+  }
+}
+
+// Sends the events that have happened so far, and returns the number of the next one.
+fn send_events(edit connection: listener.Connection, from: Int) -> Int {
+  end = read_journal(journal => journal.next_number)
+  var position = from
+  while position < end {
+    page = read_journal(journal => journal.page(position, events_per_write))
+    connection.send(page.text)
+    position = page.next_number
+  }
+
+  position
+}
+
 fn refusal(reason: Rejection) -> Text { "ERR {reason.name} {reason.explanation}\n" }
 
-fn respond(request: Request) -> Text {
+fn respond(request: Request, edit next_event: Int?) -> Text {
   match request {
     :plug(place, bus) => {
       change_depot(depot => depot.plug(place, bus))
@@ -66,6 +102,13 @@ fn respond(request: Request) -> Text {
     }
     :modules => read_depot(depot => reports.modules(depot))
     :site => read_depot(depot => reports.site(depot))
+    :watch(from) => {
+      upcoming = read_journal(journal => journal.next_number)
+      first = from else upcoming
+      if not 1 <= first <= upcoming { fail Rejection.bad }
+      next_event = first
+      "OK"
+    }
     :advance(steps) => {
       pacing.advance(steps)
       "OK time={times.label(read_depot(depot => depot.now))}"
