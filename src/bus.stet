@@ -6,8 +6,11 @@ import ./times { Time }
 
 pub type Name = Text where is_name(it)
 
+// Replies use a dash to mean no bus, so a name can't begin with one.
 fn is_name(text: Str) -> Bool {
-  1 <= text.size <= 32 and text.bytes.all(c => c is 'a'..='z' | 'A'..='Z' | '0'..='9' | '-')
+  1 <= text.size <= 32
+    and text[0] != '-'
+    and text.bytes.all(c => c is 'a'..='z' | 'A'..='Z' | '0'..='9' | '-')
 }
 
 pub type Bus {

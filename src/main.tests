@@ -61,6 +61,7 @@ test "a refused request is told why, and changes nothing" {
       ("PLUG 7 A2 20 battery=0", "bad"),
       ("PLUG 7 A2 20 target=101", "bad"),
       ("PLUG b=7 A2 20", "bad"),
+      ("PLUG - A2 20", "bad"),
       ("PLUG 7 A0 20", "bad"),
       ("PLUG 7 A5 20", "no_cable"),
       ("PLUG 7 E1 20", "no_cable"),
