@@ -48,8 +48,9 @@ pub fn Cabinet.plug(edit self, cable: Cable, take bus: Bus) {
 
 pub fn Cabinet.set_departure(edit self, cable: Cable, time: Time, now: Time) {
   edit bus = @buses[cable] else fail Rejection.no_bus
-  if bus.departure != time { @deal.expires = now }
+  is_change = bus.departure != time
   bus.set_departure(time, now)
+  if is_change { @deal.expires = now }
 }
 
 pub fn Cabinet.turn_off(edit self) {

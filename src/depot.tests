@@ -1,0 +1,187 @@
+// Plays generated nights in a small, crowded depot, and watches the rules from outside.
+import ./battery { Battery, Percent }
+import ./checks { Wiring }
+import ./forecast
+
+const module_kw = 50
+const small = Layout { cabinets: 2, cables: 3, modules: 3, module_kw, site_kw: 250 }
+
+type Spot = Int where 0 <= it < 6
+type Minutes = Int where 1 <= it <= 60
+type Steps = Int where 1 <= it <= 60
+type Allowance = Int where 0 <= it <= 250
+
+table Model | kwh: Int | kw: Int {
+  tiny      | 1        | 500
+  slow      | 20       | 40
+  usual     | 40       | 101
+  fast      | 60       | 200
+}
+
+data Arrival { model: Model, charge: Percent, stay: Minutes? }
+
+type Action =
+  | plug(Spot, Arrival, target: Percent, is_leaky: Bool)
+  | depart(Spot, Minutes)
+  | unplug(Spot)
+  | allow(Allowance)
+  | wait(Steps)
+
+type Actions = List<Action> where it.size <= 24
+
+fn plug_in(edit site: Depot, spot: Spot, arrival: Arrival, target: Percent, is_leaky: Bool) {
+  battery = Battery(arrival.model.kwh, arrival.model.kw, arrival.charge, target)
+  wiring = Wiring { volts: 650, insulation_kohm: if is_leaky { 1 } else { 1_000 } }
+  site.plug(Place { cabinet: spot / 3, cable: spot % 3 }, Bus("{spot}", battery, wiring))
+  if arrival.stay is some(minutes) { site.set_departure("{spot}", site.now + 60 * minutes) }
+}
+
+fn play(arrivals: [Arrival; 5], actions: [Action]) -> Depot {
+  var site = Depot(small, 0)
+  for spot, arrival in arrivals { plug_in(edit site, spot, arrival, 100, false) }
+  for action in actions {
+    before = site
+    act(edit site, action) catch _ { expect site == before }
+    check_safety(site)
+  }
+
+  site
+}
+
+fn act(edit site: Depot, action: Action) {
+  match action {
+    :plug(spot, arrival, target, is_leaky) => plug_in(edit site, spot, arrival, target, is_leaky)
+    :depart(spot, minutes) => site.set_departure("{spot}", site.now + 60 * minutes)
+    :unplug(spot) => site.set_departure("{spot}", site.now)
+    :allow(kw) => {
+      site.set_allowance(kw)
+      check_power(site)
+    }
+    :wait(steps) => for _ in 0..steps { _ = checked_step(edit site) }
+  }
+}
+
+fn checked_step(edit site: Depot) -> List<Bus> {
+  before = site
+  departed = site.step()
+  check_safety(site)
+  check_power(site)
+  check_modules(site)
+  check_change(before, site, departed)
+  departed
+}
+
+// What an onlooker can tell about one bus.
+data Seen { cabinet: Size, spare: Int, wants_kw: Int, kw: Int, modules: Int, settled: Int }
+
+fn look_at(site: Depot, place: Place) -> Seen {
+  bus = site.bus_at(place)
+  own = site.cabinets[place.cabinet].modules.filter(each => each.cable == place.cable)
+  is_staying = (bus.departure else Int.max_value()) > site.now
+  charging_time = 10 * bus.battery.steps_to_target(3 * module_kw)
+  Seen {
+    cabinet: place.cabinet,
+    spare: bus.departure.map(time => time - site.now - charging_time) else 1_000_000,
+    wants_kw: if is_staying and bus.stage is :passed { bus.battery.accepts() } else { 0 },
+    kw: own.sum(each => each.kw),
+    modules: own.size,
+    settled: own.count(each => not each.is_switching),
+  }
+}
+
+fn look(site: Depot) -> List<Seen> { site.occupied_places().map(place => look_at(site, place)) }
+
+fn check_safety(site: Depot) {
+  modules = site.cabinets.flat_map(cabinet => cabinet.modules)
+  expect modules.sum(each => each.kw) <= site.allowance
+  expect modules.all(each => each.kw <= module_kw and (each.kw == 0 or not each.is_switching))
+  for cabinet in site.cabinets {
+    for each in cabinet.modules {
+      if each.cable is some(cable) { expect cabinet.buses[cable]?.stage == :passed }
+    }
+  }
+}
+
+// No allowance goes to waste, and none goes to a bus while a more urgent one could use it.
+fn check_power(site: Depot) {
+  buses = look(site)
+  expect buses.sum(bus => bus.kw) == min(site.allowance, buses.sum(bus => usable_kw(bus)))
+  for bus in buses {
+    expect bus.kw <= usable_kw(bus)
+    if bus.kw < usable_kw(bus) {
+      expect buses.all(other => other.kw == 0 or other.spare <= bus.spare)
+    }
+  }
+}
+
+fn usable_kw(bus: Seen) -> Int { min(bus.wants_kw, bus.settled * module_kw) }
+
+// Once a cabinet has finished switching, a bus only lacks a module if all of them are needed by
+// buses that it hadn't overtaken five minutes ago.
+fn check_modules(site: Depot) {
+  for index, cabinet in site.cabinets {
+    if cabinet.modules.any(each => each.is_switching) { continue }
+    buses = look(site).filter(bus => bus.cabinet == index)
+    for bus in buses {
+      expect bus.modules <= bus.wants_kw.ceil_div(module_kw)
+      if bus.modules * module_kw >= bus.wants_kw { continue }
+      expect buses.sum(other => other.modules) == 3
+      expect buses.all(other => other.modules == 0 or other.spare <= bus.spare + 300)
+    }
+  }
+}
+
+fn check_change(before: Depot, after: Depot, departed: [Bus]) {
+  for index, cabinet in after.cabinets {
+    for position, each in cabinet.modules {
+      earlier = before.cabinets[index].modules[position]
+      expect each.cable == earlier.cable or (earlier.kw == 0 and each.kw == 0)
+    }
+  }
+
+  for place in before.occupied_places() {
+    was = before.bus_at(place)
+    kw = look_at(before, place).kw
+    if after.cabinets[place.cabinet].buses[place.cable] is some(bus) {
+      expect bus.battery.charge == was.battery.charge + kw
+      expect after.now < (bus.departure else 1_000_000) + 20
+    } else {
+      expect was.departure is some(time) and time <= after.now
+      expect kw == 0 and departed.any(bus => bus.name == was.name and bus.battery == was.battery)
+    }
+  }
+}
+
+test "every rule holds all night, and the buses that leave short are those that were forecast" (
+  arrivals: [Arrival; 5],
+  actions: Actions,
+) {
+  var site = play(arrivals, actions), departed = List<Bus>()
+  predicted = forecast.short_buses(site)
+  while site.occupied_places().any(place => site.bus_at(place).departure is not none) {
+    departed.append(checked_step(edit site))
+  }
+
+  expect predicted == departed.filter(bus => bus.battery.charge < bus.battery.target)
+}
+
+test "a bus with a minute to spare and the depot to itself leaves full" (
+  model: Model,
+  charge: Percent,
+) {
+  var site = Depot(small, 0)
+  plug_in(edit site, 0, Arrival { model, charge, stay: none }, 100, false)
+  battery = site.bus_at(Place { cabinet: 0, cable: 0 }).battery
+  site.set_departure("0", 10 * battery.steps_to_target(3 * module_kw) + 60)
+  expect forecast.short_buses(site).is_empty()
+}
+
+test "a departure that's refused leaves the depot as it was" {
+  var site = Depot(small, 0)
+  plug_in(edit site, 0, Arrival { model: :usual, charge: 0, stay: 1 }, 100, false)
+  for _ in 0..6 { site.step() }
+
+  before = site
+  expect site.set_departure("0", 600) fails :leaving
+  expect site == before
+}
