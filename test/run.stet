@@ -1,21 +1,99 @@
-// A check of the built server, for what a simulation can't show: real sockets, speed and memory.
-// The program's path is in PROGRAM, and a free port in PORT.
+// Plays a whole day in the largest depot on the built server, for what a simulation can't show:
+// real sockets, speed and memory. The program's path is in PROGRAM, and a free port in PORT.
 import exec
 import net
 import settings
+import streams
+import tasks
 import unix
+
+const cabinets = 26
+const cables = 12
+
+type Caller { socket: net.Conn, reader: streams.LineReader }
+
+fn Caller.new(port: net.Port) -> Caller {
+  Caller { socket: net.connect("127.0.0.1", port), reader: streams.LineReader.new(1_024) }
+}
+
+fn Caller.next_line(edit self) -> Text {
+  if not @socket.next_line(edit @reader) { panic("the server closed the connection") }
+  @reader.line().utf8_lossy()
+}
+
+// Returns what follows the OK.
+fn Caller.ask(edit self, request: Str) -> Text {
+  @socket.add("{request}\n".bytes)
+  reply = @next_line()
+  copy (reply.strip_prefix("OK") else panic("{request} got {reply}")).trim()
+}
+
+fn Caller.list(edit self, request: Str) -> List<Text> {
+  var lines = List<Text>()
+  for _ in 0..(@ask(request).to_int() else panic("no count")) { lines.push(@next_line()) }
+
+  lines
+}
+
+// The departures are spread over the whole day, and the early ones come too soon for a full charge.
+fn fill_depot(edit caller: Caller) {
+  for bus in 0..cabinets * cables {
+    place = "{Char(u8('A' + bus / cables))}{1 + bus % cables}"
+    _ = caller.ask("PLUG bus-{bus} {place} {bus * 7 % 60} battery=1000 max={100 + bus % 5 * 50}")
+    _ = caller.ask("DEPART bus-{bus} {(bus % 24).zero_pad(2)}:{(bus % 60).zero_pad(2)}")
+  }
+}
+
+// Returns the buses that left short, worded as SHORT words them but without the time.
+fn read_short_departures(edit watcher: Caller) -> List<Text> {
+  var short = List<Text>(), departures = 0
+  while departures < cabinets * cables {
+    outcome = watcher.next_line().cut_text(" left bus=").1.map(rest => copy rest) else continue
+    departures += 1
+    if not outcome.ends_with(" short_kwh=0") { short.push(outcome) }
+  }
+
+  short
+}
+
+fn without_time(line: Str) -> Text {
+  line.words().filter(word => not word.starts_with("departs=")).join(" ")
+}
+
+fn play_day(port: net.Port) {
+  var caller = Caller(port), watcher = Caller(port)
+  _ = watcher.ask("WATCH")  // It reads nothing until the day is over, which mustn't hold it up.
+  fill_depot(edit caller)
+  _ = caller.ask("ALLOW 17000")
+
+  forecasts = tasks.map_index(4, _ => Caller(port).list("SHORT").map(line => without_time(line)))
+  (_, counts) = tasks.all(
+    () => Caller(port).ask("ADVANCE 24h"),
+    () => tasks.map_index(100, _ => Caller(port).list("MODULES").size),
+  )
+  if counts.any(count => count != cabinets * 12) { panic("a listing was cut short") }
+
+  short = read_short_departures(edit watcher)
+  if not 0 < short.size < cabinets * cables { panic("{short.size} buses left short") }
+  if forecasts.any(forecast => forecast != short) { panic("a forecast was wrong") }
+}
 
 fn main() {
   program = Env.get("PROGRAM") else panic("PROGRAM isn't set")
   port = settings.port("PORT") else panic("PORT isn't set")
-  command = exec.any_program(program, ["--listen", "127.0.0.1:{port}"])
+  command = exec.any_program(program, [
+    "--listen=127.0.0.1:{port}",
+    "--speed=0",
+    "--cabinets={cabinets}",
+    "--cables={cables}",
+    "--modules=12",
+    "--site-kw=20000",
+  ])
   :started(server) = exec.start(command, exec.Start { output: :pipe, error: :inherit })
     else panic("the server didn't start")
   if Exec.stream(server, :output)?.next() is none { panic("the server didn't start") }
 
-  caller = net.connect("127.0.0.1", port)
-  caller.add("PLUG 42 A1 20\n".bytes)
-  if (caller.next() else []) != "OK\n".bytes { panic("the bus wasn't plugged in") }
+  play_day(port)
 
   // On Windows, :term is a kill.
   stopped = exec.stop(server, :term, 10s)
