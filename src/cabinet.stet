@@ -20,8 +20,11 @@ pub type Cabinet {
   pub readonly modules: List<PowerModule>,
   deal: Deal,
 }
+  claim @deal.plan.size == @modules.size
 
 pub fn Cabinet.new(layout: Layout) -> Cabinet {
+  claim total_kw(result.modules) == 0
+
   Cabinet {
     layout,
     buses: List.filled(layout.cables, none),
@@ -36,8 +39,29 @@ pub fn Cabinet.new(layout: Layout) -> Cabinet {
 
 pub fn Cabinet.draw(self) -> Int { @modules.sum(each => each.kw) }
 
+pub spec fn total_kw(modules: [PowerModule]) -> Int { modules.sum(each => each.kw) }
+
 pub fn power_on(modules: [PowerModule], cable: Cable) -> Int {
   modules.sum(each => if each.cable == cable { each.kw } else { 0 })
+}
+
+pub spec fn is_switched_safely(before: Cabinet, after: Cabinet) -> Bool {
+  after.modules.size == before.modules.size and every index, each in after.modules {
+    power_module.is_switched_safely(before.modules[index], each)
+  }
+}
+
+pub spec fn has_begun_step(before: Cabinet, after: Cabinet) -> Bool {
+  after.modules.size == before.modules.size and every index, each in after.modules {
+    power_module.has_begun_step(before.modules[index], each)
+  }
+}
+
+pub spec fn has_same_switches(before: Cabinet, after: Cabinet) -> Bool {
+  after.modules.size == before.modules.size and every index, each in after.modules {
+    each.cable == before.modules[index].cable
+      and each.is_switching == before.modules[index].is_switching
+  }
 }
 
 pub fn Cabinet.plug(edit self, cable: Cable, take bus: Bus) {
@@ -54,19 +78,26 @@ pub fn Cabinet.set_departure(edit self, cable: Cable, time: Time, now: Time) {
 }
 
 pub fn Cabinet.turn_off(edit self) {
+  claim total_kw(@modules) == 0 and has_same_switches(old self, self)
+
   for edit each in @modules { each.drive(0) }
 }
 
 // Gives the bus on a cable as much more power as it and its modules can take, up to `budget`.
 // Returns how much that was.
 pub fn Cabinet.feed(edit self, cable: Cable, budget: Kw, now: Time) -> Kw {
+  claim result <= budget and total_kw(@modules) == total_kw(old @modules) + result
+  claim has_same_switches(old self, self)
+
   bus = @buses[cable] else return 0
   limit = min(budget, bus.wanted_kw(now) - power_on(@modules, cable))
   var given = 0
-  for edit each in @modules {
-    if given < limit and each.can_feed(cable) and each.kw == 0 {
+  for index in 0..@modules.size {
+    invariant total_kw(@modules) == total_kw(old @modules) + given
+
+    if given < limit and @modules[index].can_feed(cable) and @modules[index].kw == 0 {
       kw = min(@layout.module_kw, limit - given)
-      each.drive(kw)
+      @modules[index].drive(kw)
       given += kw
     }
   }
@@ -77,6 +108,8 @@ pub fn Cabinet.feed(edit self, cable: Cable, budget: Kw, now: Time) -> Kw {
 // Plays out the step that ends at `now`, and returns the buses that left. The modules are then
 // all off, until the depot shares out its allowance.
 pub fn Cabinet.step(edit self, now: Time) -> List<Bus> {
+  claim total_kw(@modules) == 0 and has_begun_step(old self, self)
+
   for cable in 0..@buses.size {
     if edit @buses[cable] is some(bus) { bus.step(power_on(@modules, cable)) }
   }

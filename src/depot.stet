@@ -1,7 +1,7 @@
 // The whole site. Nothing here waits or uses a port.
 import ./battery { Kw }
 import ./bus { Bus }
-import ./cabinet { Cabinet }
+import ./cabinet { Cabinet, total_kw }
 import ./layout { Layout, Place }
 import ./rejection { Rejection }
 import ./times { Time }
@@ -12,6 +12,15 @@ pub type Depot {
   pub readonly now: Time,
   pub readonly allowance: Kw,
 }
+  // The site never draws more than it's allowed, or than its grid connection can carry.
+  claim @cabinets.sum(each => total_kw(each.modules)) <= @allowance <= @layout.site_kw
+
+  // No module is switched while current flows.
+  claim every method {
+    @cabinets.size == old @cabinets.size and every index, each in @cabinets {
+      cabinet.is_switched_safely((old @cabinets)[index], each)
+    }
+  }
 
 pub fn Depot.new(layout: Layout, now: Time) -> Depot {
   Depot {
@@ -60,7 +69,7 @@ pub fn Depot.set_allowance(edit self, allowance: Kw) {
   if allowance > @layout.site_kw { fail Rejection.over_limit }
   for edit cabinet in @cabinets { cabinet.turn_off() }
   @allowance = allowance
-  @share_allowance()
+  share_allowance(edit @cabinets, @allowance, @layout.cabinet_kw(), @now)
 }
 
 // Lets ten seconds pass, and returns the buses that left.
@@ -68,19 +77,42 @@ pub fn Depot.step(edit self) -> ignorable List<Bus> {
   @now += times.step
   var departed = List<Bus>()
   for edit cabinet in @cabinets { departed.append(cabinet.step(@now)) }
-  @share_allowance()
+  prove every index, each in @cabinets { cabinet.has_begun_step((old @cabinets)[index], each) }
+  share_allowance(edit @cabinets, @allowance, @layout.cabinet_kw(), @now)
 
   departed
 }
 
 // Powers the buses in order of their time to spare, until the allowance is used up.
-fn Depot.share_allowance(edit self) {
-  supply = @layout.cabinet_kw()
-  var queue = @occupied_places().map(place => (@bus_at(place).rank(@now, supply), place))
-  queue.sort_by_int(((rank, _)) => rank)
+fn share_allowance(edit cabinets: List<Cabinet>, allowance: Kw, supply: Kw, now: Time) {
+  proved require every each in cabinets { total_kw(each.modules) == 0 }
+  claim cabinets.sum(each => total_kw(each.modules)) <= allowance
+  claim has_same_switches(old cabinets, cabinets)
 
-  var left = @allowance - @draw()
-  for (_, place) in queue {
-    left -= @cabinets[place.cabinet].feed(place.cable, left, @now)
+  var left = allowance
+  for place in by_urgency(cabinets, supply, now) {
+    invariant cabinets.sum(each => total_kw(each.modules)) + left == allowance
+    invariant has_same_switches(old cabinets, cabinets)
+
+    left -= cabinets[place.cabinet].feed(place.cable, left, now)
   }
+}
+
+spec fn has_same_switches(before: [Cabinet], after: [Cabinet]) -> Bool {
+  after.size == before.size
+    and every index, each in after { cabinet.has_same_switches(before[index], each) }
+}
+
+fn by_urgency(cabinets: [Cabinet], supply: Kw, now: Time) -> List<Place> {
+  var ranked = List<(Int, Place)>()
+  for index, cabinet in cabinets {
+    for cable, slot in cabinet.buses {
+      if slot is some(bus) {
+        ranked.push((bus.rank(now, supply), Place { cabinet: index, cable }))
+      }
+    }
+  }
+
+  ranked.sort_by_int(((rank, _)) => rank)
+  ranked.map(((_, place)) => place)
 }

@@ -8,6 +8,18 @@ pub type PowerModule {
   pub readonly is_switching: Bool = false,  // It carries no current during such a step.
   pub readonly kw: Kw = 0,
 }
+  claim @kw == 0 or (@cable is not none and not @is_switching)
+  claim every method { is_switched_safely(old self, self) }
+
+// The switch has stayed where it was, or else there's no current on either side of its move.
+pub spec fn is_switched_safely(before: PowerModule, after: PowerModule) -> Bool {
+  after.cable == before.cable or (before.kw == 0 and after.kw == 0)
+}
+
+// The module is off, and if its switch has just moved, it can't be driven during this step.
+pub spec fn has_begun_step(before: PowerModule, after: PowerModule) -> Bool {
+  after.kw == 0 and (after.cable == before.cable or (before.kw == 0 and after.is_switching))
+}
 
 pub fn PowerModule.new() -> PowerModule { PowerModule {} }
 
