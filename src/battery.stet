@@ -59,13 +59,17 @@ fn Battery.band_kw(self, band: Band) -> Kw { (@max_kw * band.share).ceil_div(100
 
 // Returns the most power that it can take for the next step.
 pub fn Battery.accepts(self) -> Kw {
+  claim result <= @max_kw and (result == 0 or @charge + result <= @target)
+
   band = Band.all.first_where(each => @charge < @band_end(each)) else return 0
   min(@band_kw(band), @missing())
 }
 
 // Takes this much power for one step.
 pub fn Battery.fill(edit self, kw: Kw) {
-  require kw <= @accepts()
+  proved require kw <= @accepts()
+  claim @charge == old @charge + kw and @target == old @target
+  claim kw == 0 or @charge <= @target
 
   @charge += kw
 }

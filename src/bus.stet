@@ -27,6 +27,8 @@ pub fn Bus.new(take name: Name, battery: Battery, wiring: Wiring) -> Bus {
 
 // Plays out a step in which it was given `kw`.
 pub fn Bus.step(edit self, kw: Kw) {
+  proved require kw <= @battery.accepts()
+
   @battery.fill(kw)
   @stage = checks.next_stage(@stage, @wiring)
 }

@@ -12,7 +12,8 @@ import ./times { Time }
 const deal_interval = 5 * times.minute
 
 // How the modules were last dealt out, and when that's next due if no bus's needs change.
-data Deal { bids: List<Bid>, plan: Plan, expires: Time }
+type Deal { bids: List<Bid>, plan: Plan, expires: Time }
+  claim dealing.is_within_bids(@plan, @bids) and dealing.favors_least_spare(@plan, @bids)
 
 pub type Cabinet {
   layout: Layout,
@@ -20,7 +21,28 @@ pub type Cabinet {
   pub readonly modules: List<PowerModule>,
   deal: Deal,
 }
-  claim @deal.plan.size == @modules.size
+  claim @deal.plan.size == @modules.size and @deal.bids.size == @buses.size
+
+  // A module is on the cable that it was dealt to, or else it's switching and carries no current.
+  claim every index, each in @modules { each.is_switching or each.cable == @deal.plan[index] }
+
+  // A module is never on an empty cable, or on a bus that hasn't passed its checks.
+  claim every each in @modules {
+    if each.cable is some(cable) { has_passed(@buses, cable) }
+  }
+
+  // No battery is given more than it accepts.
+  claim every cable, slot in @buses {
+    if slot is some(bus) { kw_on(@modules, cable) <= bus.battery.accepts() }
+  }
+
+spec fn has_passed(buses: [Bus?], cable: Cable) -> Bool {
+  cable < buses.size and buses[cable] is some(bus) and bus.stage is :passed
+}
+
+spec fn kw_on(modules: [PowerModule], cable: Int) -> Int {
+  modules.sum(each => if each.cable == cable { each.kw } else { 0 })
+}
 
 pub fn Cabinet.new(layout: Layout) -> Cabinet {
   claim total_kw(result.modules) == 0
@@ -42,6 +64,8 @@ pub fn Cabinet.draw(self) -> Int { @modules.sum(each => each.kw) }
 pub spec fn total_kw(modules: [PowerModule]) -> Int { modules.sum(each => each.kw) }
 
 pub fn power_on(modules: [PowerModule], cable: Cable) -> Int {
+  claim result == kw_on(modules, cable)
+
   modules.sum(each => if each.cable == cable { each.kw } else { 0 })
 }
 
@@ -94,6 +118,11 @@ pub fn Cabinet.feed(edit self, cable: Cable, budget: Kw, now: Time) -> Kw {
   var given = 0
   for index in 0..@modules.size {
     invariant total_kw(@modules) == total_kw(old @modules) + given
+    invariant every other in 0..@buses.size {
+      kw_on(@modules, other) == kw_on(old @modules, other) + if other == cable { given } else { 0 }
+    }
+
+    invariant given == 0 or given <= limit
 
     if given < limit and @modules[index].can_feed(cable) and @modules[index].kw == 0 {
       kw = min(@layout.module_kw, limit - given)
@@ -110,17 +139,51 @@ pub fn Cabinet.feed(edit self, cable: Cable, budget: Kw, now: Time) -> Kw {
 pub fn Cabinet.step(edit self, now: Time) -> List<Bus> {
   claim total_kw(@modules) == 0 and has_begun_step(old self, self)
 
-  for cable in 0..@buses.size {
-    if edit @buses[cable] is some(bus) { bus.step(power_on(@modules, cable)) }
+  step_buses(edit @buses, @modules)
+  @deal.renew(collect_bids(@buses, @layout, now), @modules, now)
+  prove every goal in @deal.plan {
+    if goal is some(cable) { has_passed(@buses, cable) }
   }
 
-  @deal.renew(@buses.map(slot => bid_of(slot, @layout, now)), @modules, now)
-  for index, goal in @deal.plan { @modules[index].head_for(goal) }
-
+  follow_plan(edit @modules, @deal.plan)
   @release_buses(now)
 }
 
+fn step_buses(edit buses: List<Bus?>, modules: [PowerModule]) {
+  proved require every cable, slot in buses {
+    if slot is some(bus) { kw_on(modules, cable) <= bus.battery.accepts() }
+  }
+
+  claim buses.size == old buses.size
+  claim every cable in 0..buses.size {
+    if has_passed(old buses, cable) { has_passed(buses, cable) }
+  }
+
+  for cable, edit slot in buses {
+    if edit slot is some(bus) { bus.step(power_on(modules, cable)) }
+  }
+}
+
+fn follow_plan(edit modules: List<PowerModule>, plan: [Cable?]) {
+  proved require plan.size == modules.size
+  claim modules.size == old modules.size
+  claim every index, each in modules {
+    power_module.has_begun_step((old modules)[index], each)
+      and (each.cable == plan[index]
+        or (each.is_switching and each.cable == (old modules)[index].cable))
+  }
+
+  for index, goal in plan { modules[index].head_for(goal) }
+}
+
 const no_bid = Bid { modules: 0, spare: Int.max_value() }
+
+fn collect_bids(buses: [Bus?], layout: Layout, now: Time) -> List<Bid> {
+  claim result.size == buses.size
+  claim every cable, bid in result { bid.modules == 0 or has_passed(buses, cable) }
+
+  buses.map(slot => bid_of(slot, layout, now))
+}
 
 fn bid_of(slot: Bus?, layout: Layout, now: Time) -> Bid {
   bus = slot else return no_bid
@@ -131,6 +194,10 @@ fn bid_of(slot: Bus?, layout: Layout, now: Time) -> Bid {
 }
 
 fn Deal.renew(edit self, take bids: List<Bid>, modules: [PowerModule], now: Time) {
+  proved require bids.size == @bids.size and modules.size == @plan.size
+  claim @bids.size == bids.size and @plan.size == modules.size
+  claim every cable, bid in @bids { bid.modules == bids[cable].modules }
+
   has_same_needs = every cable, bid in bids { bid.modules == @bids[cable].modules }
   if has_same_needs and now < @expires { return }
 
@@ -140,6 +207,8 @@ fn Deal.renew(edit self, take bids: List<Bid>, modules: [PowerModule], now: Time
 
 // A cable stays locked until every module has been switched off it.
 fn Cabinet.release_buses(edit self, now: Time) -> List<Bus> {
+  claim @modules == old @modules
+
   var departed = List<Bus>()
   for cable in 0..@buses.size {
     bus = @buses[cable] else continue
