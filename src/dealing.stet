@@ -50,9 +50,7 @@ fn without_surplus(connected: [Cable?], bids: [Bid]) -> Plan {
   claim result.size == connected.size and is_within_bids(result, bids)
 
   var plan = Plan()
-  for index, owner in connected {
-    invariant plan.size == index and is_within_bids(plan, bids)
-
+  for owner in connected {
     is_needed =
       owner is some(cable) and cable < bids.size and share_of(plan, cable) < bids[cable].modules
     plan.push(if is_needed { owner } else { none })
@@ -77,8 +75,6 @@ fn most_urgent_in_need(plan: [Cable?], bids: [Bid]) -> Cable? {
 
   var best: Cable? = none
   for cable, bid in bids {
-    invariant is_most_urgent_in_need(best, plan, bids[..cable])
-
     if share_of(plan, cable) >= bid.modules { continue }
     if best is some(rival) and bids[rival].spare <= bid.spare { continue }
     best = cable

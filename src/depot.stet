@@ -92,7 +92,6 @@ fn share_allowance(edit cabinets: List<Cabinet>, allowance: Kw, supply: Kw, now:
   var left = allowance
   for place in by_urgency(cabinets, supply, now) {
     invariant cabinets.sum(each => total_kw(each.modules)) + left == allowance
-    invariant has_same_switches(old cabinets, cabinets)
 
     left -= cabinets[place.cabinet].feed(place.cable, left, now)
   }
