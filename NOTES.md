@@ -25,3 +25,27 @@ SPEC.md is a short brief. These are the choices that its owner is most likely to
    module connected.
 5. A battery is never given more than it accepts, or charged past its target.
 6. If nobody changes anything, the buses that are said to leave short are exactly those that do.
+
+## Other rules
+- The depot moves in steps of ten seconds. Apart from ALLOW, a command first affects the modules at
+  the next step.
+- Each of the three checks takes a step. The handshake needs 200 to 1,000 V, and the insulation test
+  100 Ω for each volt. A bus that fails keeps its cable until it leaves, and can then be plugged in
+  again.
+- A battery accepts all of its `max` below 70%, three quarters below 80%, half below 90%, and then a
+  quarter. Nothing is lost as heat.
+- A bus asks for enough whole modules to cover what it accepts, even if it uses little of the last.
+- Time to spare ignores the allowance and the other buses. SHORT takes both into account.
+- A bus with no departure comes after all that have one, and is never listed as short.
+- In a tie for a module, the bus that has it keeps it, and a free one goes to the lower cable.
+- A module in use rests for one step before its switch moves, and for one after.
+- The allowance is shared out at every step, least time to spare first, with ties in the order of the
+  cables. So under a tight allowance, close rivals take turns from one step to the next.
+- A bus's current stops at its departure time, or at the step after UNPLUG. If it was charging, it
+  leaves one step later. Once it's leaving, DEPART and UNPLUG are refused.
+- A departure is at most a day away. DEPART with the current minute means tomorrow.
+- Percentages and minutes to spare are rounded down, and a shortfall in kWh is rounded up.
+- `progress` is sent at each tenth of a battery. The latest 100,000 events are kept, and a watcher
+  that falls further behind sees a gap in their numbers.
+- A caller that's silent for ten minutes is disconnected, unless it's watching.
+- Other callers can act while an ADVANCE is under way, and two at once add up.
