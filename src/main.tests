@@ -371,3 +371,12 @@ test "when callers act at once, each watcher gets every event once, in the same 
     expect receive("two") == events
   })
 }
+
+test "when the allowance is lowered as the clock moves, the draw ends up within it" {
+  with_server(() => {
+    given(["PLUG 42 A1 20", "ADVANCE 30s"])
+    requests = ["ADVANCE 10s", "ALLOW 25", "ADVANCE 10s"]
+    _ = simulate(only: [], () => tasks.map_index(3, i => send("c{i}", requests[i])))
+    expect ask("SITE") == "OK time=1/20:00:50 draw=25 allowance=25 limit=600 buses=1"
+  })
+}
