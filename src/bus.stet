@@ -20,8 +20,12 @@ pub type Bus {
   pub readonly stage: Stage = :locking,
   pub readonly departure: Time? = none,
 }
+  // A bus only passes with a usable voltage and sound insulation, and only fails without them.
+  claim checks.is_deserved(@stage, @wiring)
 
 pub fn Bus.new(take name: Name, battery: Battery, wiring: Wiring) -> Bus {
+  claim result.stage is :locking and result.wiring == wiring
+
   Bus { name, battery, wiring }
 }
 

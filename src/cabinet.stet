@@ -1,6 +1,7 @@
 // One cabinet: its power modules, and the buses on its cables.
 import ./battery { Kw }
 import ./bus { Bus }
+import ./checks
 import ./dealing { Bid, Plan }
 import ./layout { Cable, Layout }
 import ./power_module { PowerModule }
@@ -29,6 +30,15 @@ pub type Cabinet {
   // A module is never on an empty cable, or on a bus that hasn't passed its checks.
   claim every each in @modules {
     if each.cable is some(cable) { has_passed(@buses, cable) }
+  }
+
+  // Current never flows into a bus whose voltage is unusable or whose insulation is weak.
+  claim every each in @modules {
+    if each.kw > 0 {
+      each.cable is some(cable)
+        and @buses.get(cable) is some(some(bus))
+        and checks.is_sound(bus.wiring)
+    }
   }
 
   // No battery is given more than it accepts.

@@ -14,6 +14,31 @@ pub data Wiring { volts: Volts, insulation_kohm: Size }
 // A connection spends one step in each stage, until it has passed or failed.
 pub type Stage = locking | handshake | insulation_test | passed | failed_voltage | failed_insulation
 
+// These have their own numbers, from NOTES.md, so that a slip in the code's is noticed.
+spec fn is_in_range(wiring: Wiring) -> Bool { 200 <= wiring.volts <= 1_000 }
+spec fn is_leaky(wiring: Wiring) -> Bool { wiring.insulation_kohm * 1_000 < wiring.volts * 100 }
+
+pub spec fn is_sound(wiring: Wiring) -> Bool { is_in_range(wiring) and not is_leaky(wiring) }
+
+// Whether a connection with this wiring has any business being at this stage.
+pub spec fn is_deserved(stage: Stage, wiring: Wiring) -> Bool {
+  match stage {
+    :locking | :handshake => true
+    :insulation_test => is_in_range(wiring)
+    :passed => is_sound(wiring)
+    :failed_voltage => not is_in_range(wiring)
+    :failed_insulation => is_in_range(wiring) and is_leaky(wiring)
+  }
+}
+
+// A sound connection passes after three steps and no sooner.
+pub proof fn sound_wiring_passes(wiring: Wiring) {
+  require is_sound(wiring)
+  claim next_stage(:locking, wiring) is :handshake
+  claim next_stage(:handshake, wiring) is :insulation_test
+  claim next_stage(:insulation_test, wiring) is :passed
+}
+
 pub fn next_stage(stage: Stage, wiring: Wiring) -> Stage {
   match stage {
     :locking => :handshake
