@@ -24,6 +24,7 @@ pub type Battery {
   pub readonly charge: Energy,
   pub readonly target: Energy,  // What the bus needs when it leaves. It may arrive with more.
 }
+  claim @target <= @capacity_kwh * units_per_kwh and @charge <= @capacity_kwh * units_per_kwh
 
 pub fn Battery.new(
   capacity_kwh: CapacityKwh,
@@ -31,6 +32,9 @@ pub fn Battery.new(
   charge: Percent,
   target: Percent,
 ) -> Battery {
+  claim result.capacity_kwh == capacity_kwh and result.max_kw == max_kw
+  claim result.percent_of(result.charge) == charge and result.percent_of(result.target) == target
+
   Battery {
     capacity_kwh,
     max_kw,
@@ -57,8 +61,30 @@ fn Battery.band_end(self, band: Band) -> Energy { energy_at(@capacity_kwh, band.
 
 fn Battery.band_kw(self, band: Band) -> Kw { (@max_kw * band.share).ceil_div(100) }
 
+// The curve as NOTES.md gives it: how many quarters of its rating it accepts at this charge.
+spec fn quarters_at(battery: Battery, charge: Int) -> Int {
+  full = battery.capacity_kwh * 360
+  if charge * 100 < full * 70 { return 4 }
+  if charge * 100 < full * 80 { return 3 }
+  if charge * 100 < full * 90 { 2 } else { 1 }
+}
+
+spec fn accepts_at(battery: Battery, charge: Int) -> Int {
+  min((battery.max_kw * quarters_at(battery, charge)).ceil_div(4), max(battery.target - charge, 0))
+}
+
+// Counts the steps to the target, by taking them one at a time.
+pub spec fn steps_from(battery: Battery, charge: Int, supply: Int) -> Int {
+  decreases max(battery.target - charge, 0)
+
+  kw = min(accepts_at(battery, charge), supply)
+  if kw <= 0 { 0 } else { 1 + steps_from(battery, charge + kw, supply) }
+}
+
 // Returns the most power that it can take for the next step.
 pub fn Battery.accepts(self) -> Kw {
+  claim result == accepts_at(self, @charge)
+  claim (result == 0) == (@charge >= @target)
   claim result <= @max_kw and (result == 0 or @charge + result <= @target)
 
   band = Band.all.first_where(each => @charge < @band_end(each)) else return 0
@@ -77,16 +103,34 @@ pub fn Battery.fill(edit self, kw: Kw) {
 // Returns how many steps it would take to reach the target, with `supply` all to itself.
 pub fn Battery.steps_to_target(self, supply: Kw) -> Int {
   require supply > 0
+  claim result == steps_from(self, @charge, supply)
 
   var charge: Int = @charge, total = 0
-  for band in Band.all {
+  for index, band in Band.all {
+    invariant total + steps_from(self, charge, supply) == steps_from(self, @charge, supply)
+    invariant charge >= @charge
+    invariant index == 0 or charge >= min(@band_end(Band.all[index - 1]), @target)
+
     to_go = min(@band_end(band), @target) - charge
     if to_go <= 0 { continue }
     kw = min(@band_kw(band), supply)
     steps = to_go.ceil_div(kw)
+    proof steady_run(self, charge, supply, kw, steps)
     charge += steps * kw
     total += steps
   }
 
   total
+}
+
+// While the power stays the same, each step adds the same charge.
+proof fn steady_run(battery: Battery, charge: Int, supply: Int, kw: Int, steps: Int) {
+  require kw > 0 and steps >= 1 and charge + (steps - 1) * kw < battery.target
+  require kw == min((battery.max_kw * quarters_at(battery, charge)).ceil_div(4), supply)
+  require quarters_at(battery, charge + (steps - 1) * kw) == quarters_at(battery, charge)
+  claim steps_from(battery, charge, supply)
+    == steps + steps_from(battery, charge + steps * kw, supply)
+  decreases steps
+
+  if steps > 1 { steady_run(battery, charge + kw, supply, kw, steps - 1) }
 }
