@@ -17,12 +17,16 @@ type Deal { bids: List<Bid>, plan: Plan, expires: Time }
   claim dealing.is_within_bids(@plan, @bids) and dealing.favors_least_spare(@plan, @bids)
 
 pub type Cabinet {
-  layout: Layout,
+  pub readonly layout: Layout,
   pub readonly buses: List<Bus?>,  // There's an item for each cable.
   pub readonly modules: List<PowerModule>,
   deal: Deal,
 }
   claim @deal.plan.size == @modules.size and @deal.bids.size == @buses.size
+  claim @modules.size == @layout.modules and @buses.size == @layout.cables
+
+  // A module stays within its own rating.
+  claim every each in @modules { each.kw <= @layout.module_kw }
 
   // A module is on the cable that it was dealt to, or else it's switching and carries no current.
   claim every index, each in @modules { each.is_switching or each.cable == @deal.plan[index] }
@@ -55,7 +59,7 @@ spec fn kw_on(modules: [PowerModule], cable: Int) -> Int {
 }
 
 pub fn Cabinet.new(layout: Layout) -> Cabinet {
-  claim total_kw(result.modules) == 0
+  claim total_kw(result.modules) == 0 and result.layout == layout
 
   Cabinet {
     layout,

@@ -12,6 +12,8 @@ pub type Depot {
   pub readonly now: Time,
   pub readonly allowance: Kw,
 }
+  claim @cabinets.size == @layout.cabinets and every each in @cabinets { each.layout == @layout }
+
   // The site never draws more than it's allowed, or than its grid connection can carry.
   claim @cabinets.sum(each => total_kw(each.modules)) <= @allowance <= @layout.site_kw
 
@@ -22,7 +24,13 @@ pub type Depot {
     }
   }
 
+  // Nothing but a caller's request changes the allowance, and nothing changes the limit.
+  claim every method except [set_allowance] { @allowance == old @allowance }
+  claim every method { @layout == old @layout }
+
 pub fn Depot.new(layout: Layout, now: Time) -> Depot {
+  claim result.layout == layout and result.allowance == layout.site_kw
+
   Depot {
     layout,
     cabinets: List.filled(layout.cabinets, Cabinet(layout)),
@@ -31,7 +39,11 @@ pub fn Depot.new(layout: Layout, now: Time) -> Depot {
   }
 }
 
-pub fn Depot.draw(self) -> Int { @cabinets.sum(cabinet => cabinet.draw()) }
+pub fn Depot.draw(self) -> Int {
+  claim result == @cabinets.sum(each => total_kw(each.modules))
+
+  @cabinets.sum(cabinet => cabinet.draw())
+}
 
 // Returns the cables that have a bus, in order.
 pub fn Depot.occupied_places(self) -> List<Place> {
@@ -66,6 +78,9 @@ pub fn Depot.set_departure(edit self, name: Str, time: Time) {
 
 // The draw follows at once, and doesn't wait for the next step.
 pub fn Depot.set_allowance(edit self, allowance: Kw) {
+  claim succeeds == (allowance <= @layout.site_kw)
+  claim if succeeds { @allowance == allowance } else { self == old self }
+
   if allowance > @layout.site_kw { fail Rejection.over_limit }
   for edit cabinet in @cabinets { cabinet.turn_off() }
   @allowance = allowance

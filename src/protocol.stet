@@ -19,6 +19,10 @@ pub type Request =
   | advance(steps: Int)
 
 pub fn parse(line: [u8]) -> Request {
+  claim if succeeds and result is :allow(kw) {
+    line.word_list() is [command, number] and command == "ALLOW" and number.parse_digits(10) == kw
+  }
+
   words = (line.utf8() else fail Rejection.unknown).words().list()
   match words[..] {
     ["PLUG", name, place, charge, ..] =>

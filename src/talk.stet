@@ -2,6 +2,7 @@
 import cores
 import net
 import server/listener
+import ./depot { Depot }
 import ./forecast
 import ./pacing
 import ./protocol { Request }
@@ -74,6 +75,10 @@ fn send_events(edit connection: listener.Connection, from: Int) -> Int {
 fn refusal(reason: Rejection) -> Text { "ERR {reason.name} {reason.explanation}\n" }
 
 fn respond(request: Request, edit next_event: Int?) -> Text {
+  // The allowance is only set by ALLOW, and to the number that was asked for.
+  claim before Depot.set_allowance(_, kw) { request == :allow(kw) }
+  claim if succeeds and request is :allow(_) { Depot.set_allowance returned _ }
+
   match request {
     :plug(place, bus) => {
       change_depot(depot => depot.plug(place, bus))
