@@ -91,10 +91,17 @@ pub fn Battery.accepts(self) -> Kw {
   min(@band_kw(band), @missing())
 }
 
+pub spec fn has_gained(before: Battery, after: Battery, energy: Int) -> Bool {
+  after.charge == before.charge + energy
+    and after.target == before.target
+    and after.capacity_kwh == before.capacity_kwh
+    and after.max_kw == before.max_kw
+}
+
 // Takes this much power for one step.
 pub fn Battery.fill(edit self, kw: Kw) {
   proved require kw <= @accepts()
-  claim @charge == old @charge + kw and @target == old @target
+  claim has_gained(old self, self, kw)
   claim kw == 0 or @charge <= @target
 
   @charge += kw

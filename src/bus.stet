@@ -29,15 +29,29 @@ pub fn Bus.new(take name: Name, battery: Battery, wiring: Wiring) -> Bus {
   Bus { name, battery, wiring }
 }
 
+// It's the same bus one step later, and its battery has gained just `kw` for that step.
+pub spec fn has_taken_step(before: Bus, after: Bus, kw: Int) -> Bool {
+  after.name == before.name
+    and after.wiring == before.wiring
+    and after.departure == before.departure
+    and after.stage == checks.next_stage(before.stage, before.wiring)
+    and battery.has_gained(before.battery, after.battery, kw)
+}
+
 // Plays out a step in which it was given `kw`.
 pub fn Bus.step(edit self, kw: Kw) {
   proved require kw <= @battery.accepts()
+  claim has_taken_step(old self, self, kw)
 
   @battery.fill(kw)
   @stage = checks.next_stage(@stage, @wiring)
 }
 
-pub fn Bus.is_leaving(self, now: Time) -> Bool { @departure is some(time) and time <= now }
+pub fn Bus.is_leaving(self, now: Time) -> Bool {
+  claim result == (now >= (@departure else now + 1))
+
+  @departure is some(time) and time <= now
+}
 
 pub fn Bus.set_departure(edit self, time: Time, now: Time) {
   if @is_leaving(now) { fail Rejection.leaving }

@@ -1,6 +1,6 @@
 // One cabinet: its power modules, and the buses on its cables.
 import ./battery { Kw }
-import ./bus { Bus }
+import ./bus { Bus, has_taken_step }
 import ./checks
 import ./dealing { Bid, Plan }
 import ./layout { Cable, Layout }
@@ -102,6 +102,28 @@ pub spec fn has_same_switches(before: Cabinet, after: Cabinet) -> Bool {
   }
 }
 
+// Each battery has gained just what its modules gave it. A bus has gone if its time had come and no
+// current was flowing, and for no other reason.
+pub spec fn has_charged_buses(before: Cabinet, after: Cabinet, now: Time) -> Bool {
+  after.buses.size == before.buses.size and every cable, slot in before.buses {
+    if slot is some(was) and not (was.is_leaving(now) and kw_on(before.modules, cable) == 0) {
+      after.buses[cable] is some(same) and has_taken_step(was, same, kw_on(before.modules, cable))
+    } else {
+      after.buses[cable] is none
+    }
+  }
+}
+
+// Every bus is still on its cable, with the same charge, and no further through its checks.
+pub spec fn keeps_buses(before: Cabinet, after: Cabinet) -> Bool {
+  after.buses.size == before.buses.size and every cable, slot in before.buses {
+    if slot is some(was) {
+      after.buses[cable] is some(same)
+        and (same.name, same.battery, same.stage) == (was.name, was.battery, was.stage)
+    }
+  }
+}
+
 pub fn Cabinet.plug(edit self, cable: Cable, take bus: Bus) {
   if cable >= @buses.size { fail Rejection.no_cable }
   if @buses[cable] is not none { fail Rejection.occupied }
@@ -150,6 +172,7 @@ pub fn Cabinet.feed(edit self, cable: Cable, budget: Kw, now: Time) -> Kw {
 // all off, until the depot shares out its allowance.
 pub fn Cabinet.step(edit self, now: Time) -> List<Bus> {
   claim total_kw(@modules) == 0 and has_begun_step(old self, self)
+  claim has_charged_buses(old self, self, now)
 
   step_buses(edit @buses, @modules)
   @deal.renew(collect_bids(@buses, @layout, now), @modules, now)
@@ -163,8 +186,12 @@ fn step_buses(edit buses: List<Bus?>, modules: [PowerModule]) {
   }
 
   claim buses.size == old buses.size
-  claim every cable in 0..buses.size {
-    if has_passed(old buses, cable) { has_passed(buses, cable) }
+  claim every cable, slot in old buses {
+    if slot is some(was) {
+      buses[cable] is some(same) and has_taken_step(was, same, kw_on(modules, cable))
+    } else {
+      buses[cable] is none
+    }
   }
 
   for cable, edit slot in buses {
@@ -177,8 +204,9 @@ fn follow_plan(edit modules: List<PowerModule>, plan: [Cable?]) {
   claim modules.size == old modules.size
   claim every index, each in modules {
     power_module.has_begun_step((old modules)[index], each)
-      and (each.cable == plan[index]
-        or (each.is_switching and each.cable == (old modules)[index].cable))
+      and each.is_switching == ((old modules)[index].cable != plan[index])
+      and each.cable
+        == if (old modules)[index].kw == 0 { plan[index] } else { (old modules)[index].cable }
   }
 
   for index, goal in plan { modules[index].head_for(goal) }
@@ -216,6 +244,11 @@ fn Deal.renew(edit self, take bids: List<Bid>, modules: [PowerModule], now: Time
 // A cable stays locked until every module has been switched off it.
 fn Cabinet.release_buses(edit self, now: Time) -> List<Bus> {
   claim @modules == old @modules
+  claim @buses.size == old @buses.size and every cable, slot in old @buses {
+    has_left =
+      slot is some(bus) and bus.is_leaving(now) and @modules.all(each => each.cable != cable)
+    @buses[cable] == if has_left { none } else { slot }
+  }
 
   var departed = List<Bus>()
   for cable in 0..@buses.size {

@@ -28,6 +28,12 @@ pub type Depot {
   claim every method except [set_allowance] { @allowance == old @allowance }
   claim every method { @layout == old @layout }
 
+  // Between steps, no time passes, no bus leaves and no battery changes.
+  claim every method except [step] {
+    @now == old @now
+      and every index, each in @cabinets { cabinet.keeps_buses((old @cabinets)[index], each) }
+  }
+
 pub fn Depot.new(layout: Layout, now: Time) -> Depot {
   claim result.layout == layout and result.allowance == layout.site_kw
 
@@ -89,6 +95,11 @@ pub fn Depot.set_allowance(edit self, allowance: Kw) {
 
 // Lets ten seconds pass, and returns the buses that left.
 pub fn Depot.step(edit self) -> ignorable List<Bus> {
+  claim @now == old @now + 10
+  claim every index, each in @cabinets {
+    cabinet.has_charged_buses((old @cabinets)[index], each, @now)
+  }
+
   @now += times.step
   var departed = List<Bus>()
   for edit cabinet in @cabinets { departed.append(cabinet.step(@now)) }
@@ -103,6 +114,7 @@ fn share_allowance(edit cabinets: List<Cabinet>, allowance: Kw, supply: Kw, now:
   proved require every each in cabinets { total_kw(each.modules) == 0 }
   claim cabinets.sum(each => total_kw(each.modules)) <= allowance
   claim has_same_switches(old cabinets, cabinets)
+  claim every index, each in cabinets { each.buses == (old cabinets)[index].buses }
 
   var left = allowance
   for place in by_urgency(cabinets, supply, now) {
