@@ -69,7 +69,7 @@ spec fn quarters_at(battery: Battery, charge: Int) -> Int {
   if charge * 100 < full * 90 { 2 } else { 1 }
 }
 
-spec fn accepts_at(battery: Battery, charge: Int) -> Int {
+pub spec fn accepts_at(battery: Battery, charge: Int) -> Int {
   min((battery.max_kw * quarters_at(battery, charge)).ceil_div(4), max(battery.target - charge, 0))
 }
 

@@ -58,17 +58,36 @@ pub fn Bus.set_departure(edit self, time: Time, now: Time) {
   @departure = time
 }
 
+// Its time to spare as README.md defines it. A bus with no departure has all the time there is.
+pub spec fn spare_of(bus: Bus, now: Time, supply: Int) -> Int {
+  departure = bus.departure else return Int.max_value()
+  departure - now - 10 * battery.steps_from(bus.battery, bus.battery.charge, supply)
+}
+
+// A bus needs all that its battery accepts, from when it has passed its checks until it's due out.
+pub spec fn need_of(bus: Bus, now: Time) -> Int {
+  if bus.stage is not :passed or bus.is_leaving(now) { return 0 }
+  battery.accepts_at(bus.battery, bus.battery.charge)
+}
+
 // Returns how many seconds it could wait and still reach its target, if it then had `supply` all to
 // itself. That's negative if it's too late already, and none if it has no departure.
 pub fn Bus.time_to_spare(self, now: Time, supply: Kw) -> Int? {
+  claim if result is some(spare) { spare == spare_of(self, now, supply) }
+  claim (result is none) == (@departure is none)
+
   (try @departure) - now - @battery.steps_to_target(supply) * times.step
 }
 
 // A lower rank is served first. A bus with no departure comes after all that have one.
 pub fn Bus.rank(self, now: Time, supply: Kw) -> Int {
+  claim result == spare_of(self, now, supply)
+
   @time_to_spare(now, supply) else Int.max_value()
 }
 
 pub fn Bus.wanted_kw(self, now: Time) -> Kw {
+  claim result == need_of(self, now)
+
   if @stage is :passed and not @is_leaving(now) { @battery.accepts() } else { 0 }
 }

@@ -1,6 +1,6 @@
 // One cabinet: its power modules, and the buses on its cables.
 import ./battery { Kw }
-import ./bus { Bus, has_taken_step }
+import ./bus { Bus, has_taken_step, need_of }
 import ./checks
 import ./dealing { Bid, Plan }
 import ./layout { Cable, Layout }
@@ -54,7 +54,7 @@ spec fn has_passed(buses: [Bus?], cable: Cable) -> Bool {
   cable < buses.size and buses[cable] is some(bus) and bus.stage is :passed
 }
 
-spec fn kw_on(modules: [PowerModule], cable: Int) -> Int {
+pub spec fn kw_on(modules: [PowerModule], cable: Int) -> Int {
   modules.sum(each => if each.cable == cable { each.kw } else { 0 })
 }
 
@@ -143,18 +143,53 @@ pub fn Cabinet.turn_off(edit self) {
   for edit each in @modules { each.drive(0) }
 }
 
+// The bus on this cable needs more power than it has, and one of its modules could give more.
+pub spec fn could_take_more(cabinet: Cabinet, cable: Int, now: Time) -> Bool {
+  cabinet.buses.get(cable) is some(some(bus))
+    and kw_on(cabinet.modules, cable) < need_of(bus, now)
+    and any each in cabinet.modules {
+      each.cable == cable and not each.is_switching and each.kw < cabinet.layout.module_kw
+    }
+}
+
 // Gives the bus on a cable as much more power as it and its modules can take, up to `budget`.
 // Returns how much that was.
 pub fn Cabinet.feed(edit self, cable: Cable, budget: Kw, now: Time) -> Kw {
   claim result <= budget and total_kw(@modules) == total_kw(old @modules) + result
-  claim has_same_switches(old self, self)
+  claim has_same_switches(old self, self) and @buses == old @buses
+  claim every other: Int {
+    if other != cable {
+      kw_on(@modules, other) == kw_on(old @modules, other)
+        and could_take_more(self, other, now) == could_take_more(old self, other, now)
+    }
+  }
+
+  claim kw_on(@modules, cable) == kw_on(old @modules, cable) + result
+  claim if budget == 0 or not could_take_more(old self, cable, now) { @modules == old @modules }
+  claim if kw_on(old @modules, cable) == 0 and result < budget {
+    not could_take_more(self, cable, now)
+  }
 
   bus = @buses[cable] else return 0
   limit = min(budget, bus.wanted_kw(now) - power_on(@modules, cable))
   var given = 0
   for index in 0..@modules.size {
     invariant total_kw(@modules) == total_kw(old @modules) + given
-    invariant every other in 0..@buses.size {
+    invariant every at, each in @modules {
+      if at >= index or not each.can_feed(cable) { each == (old @modules)[at] }
+    }
+
+    invariant if given < limit and kw_on(old @modules, cable) == 0 {
+      every each in @modules[..index] {
+        if each.can_feed(cable) { each.kw == @layout.module_kw }
+      }
+    }
+
+    invariant if budget == 0 or not could_take_more(old self, cable, now) {
+      @modules == old @modules
+    }
+
+    invariant every other: Int {
       kw_on(@modules, other) == kw_on(old @modules, other) + if other == cable { given } else { 0 }
     }
 

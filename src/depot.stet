@@ -1,7 +1,7 @@
 // The whole site. Nothing here waits or uses a port.
 import ./battery { Kw }
-import ./bus { Bus }
-import ./cabinet { Cabinet, total_kw }
+import ./bus { Bus, spare_of }
+import ./cabinet { Cabinet, could_take_more, kw_on, total_kw }
 import ./layout { Layout, Place }
 import ./rejection { Rejection }
 import ./times { Time }
@@ -82,10 +82,44 @@ pub fn Depot.set_departure(edit self, name: Str, time: Time) {
   @cabinets[place.cabinet].set_departure(place.cable, time, @now)
 }
 
+spec fn has_bus(cabinets: [Cabinet], place: Place) -> Bool {
+  place.cabinet < cabinets.size and cabinets[place.cabinet].buses.get(place.cable) is some(some(_))
+}
+
+spec fn spare_at(cabinets: [Cabinet], place: Place, supply: Int, now: Time) -> Int {
+  cabinet = cabinets.get(place.cabinet) else return 0
+  if cabinet.buses.get(place.cable) is some(some(bus)) { spare_of(bus, now, supply) } else { 0 }
+}
+
+spec fn is_powered(cabinets: [Cabinet], place: Place) -> Bool {
+  has_bus(cabinets, place) and kw_on(cabinets[place.cabinet].modules, place.cable) > 0
+}
+
+spec fn is_held_back(cabinets: [Cabinet], place: Place, now: Time) -> Bool {
+  has_bus(cabinets, place) and could_take_more(cabinets[place.cabinet], place.cable, now)
+}
+
+// A bus only gets less power than it and its modules could take if the whole allowance is in use,
+// and none of it by a bus with more time to spare.
+spec fn serves_most_urgent(cabinets: [Cabinet], allowance: Int, supply: Int, now: Time) -> Bool {
+  every place: Place {
+    if is_held_back(cabinets, place, now) {
+      cabinets.sum(each => total_kw(each.modules)) == allowance and every other: Place {
+        if is_powered(cabinets, other) {
+          spare_at(cabinets, other, supply, now) <= spare_at(cabinets, place, supply, now)
+        }
+      }
+    }
+  }
+}
+
 // The draw follows at once, and doesn't wait for the next step.
 pub fn Depot.set_allowance(edit self, allowance: Kw) {
   claim succeeds == (allowance <= @layout.site_kw)
   claim if succeeds { @allowance == allowance } else { self == old self }
+  claim if succeeds {
+    serves_most_urgent(@cabinets, allowance, @layout.modules * @layout.module_kw, @now)
+  }
 
   if allowance > @layout.site_kw { fail Rejection.over_limit }
   for edit cabinet in @cabinets { cabinet.turn_off() }
@@ -96,6 +130,7 @@ pub fn Depot.set_allowance(edit self, allowance: Kw) {
 // Lets ten seconds pass, and returns the buses that left.
 pub fn Depot.step(edit self) -> ignorable List<Bus> {
   claim @now == old @now + 10
+  claim serves_most_urgent(@cabinets, @allowance, @layout.modules * @layout.module_kw, @now)
   claim every index, each in @cabinets {
     cabinet.has_charged_buses((old @cabinets)[index], each, @now)
   }
@@ -115,10 +150,33 @@ fn share_allowance(edit cabinets: List<Cabinet>, allowance: Kw, supply: Kw, now:
   claim cabinets.sum(each => total_kw(each.modules)) <= allowance
   claim has_same_switches(old cabinets, cabinets)
   claim every index, each in cabinets { each.buses == (old cabinets)[index].buses }
+  claim serves_most_urgent(cabinets, allowance, supply, now)
 
   var left = allowance
-  for place in by_urgency(cabinets, supply, now) {
+  order = by_urgency(cabinets, supply, now)
+  for turn, place in order {
     invariant cabinets.sum(each => total_kw(each.modules)) + left == allowance
+    invariant cabinets.size == old cabinets.size
+      and every index, each in cabinets { each.buses == (old cabinets)[index].buses }
+    invariant every other: Place {
+      if is_powered(cabinets, other) {
+        (left == 0 or not is_held_back(cabinets, other, now)) and every later in turn..order.size {
+          spare_at(old cabinets, other, supply, now)
+            <= spare_at(old cabinets, order[later], supply, now)
+        }
+      }
+    }
+
+    invariant every earlier in 0..turn {
+      if is_held_back(cabinets, order[earlier], now) {
+        left == 0 and every other: Place {
+          if is_powered(cabinets, other) {
+            spare_at(old cabinets, other, supply, now)
+              <= spare_at(old cabinets, order[earlier], supply, now)
+          }
+        }
+      }
+    }
 
     left -= cabinets[place.cabinet].feed(place.cable, left, now)
   }
@@ -130,9 +188,37 @@ spec fn has_same_switches(before: [Cabinet], after: [Cabinet]) -> Bool {
 }
 
 fn by_urgency(cabinets: [Cabinet], supply: Kw, now: Time) -> List<Place> {
+  claim every place: Place { result.has(place) == has_bus(cabinets, place) }
+  claim every later, place in result {
+    every earlier in 0..later {
+      spare_at(cabinets, result[earlier], supply, now) <= spare_at(cabinets, place, supply, now)
+    }
+  }
+
   var ranked = List<(Int, Place)>()
   for index, cabinet in cabinets {
+    invariant every item in ranked {
+      has_bus(cabinets, item.1) and item.0 == spare_at(cabinets, item.1, supply, now)
+    }
+
+    invariant every place: Place {
+      if has_bus(cabinets, place) and place.cabinet < index {
+        any item in ranked { item.1 == place }
+      }
+    }
+
     for cable, slot in cabinet.buses {
+      invariant every item in ranked {
+        has_bus(cabinets, item.1) and item.0 == spare_at(cabinets, item.1, supply, now)
+      }
+
+      invariant every place: Place {
+        if has_bus(cabinets, place)
+            and (place.cabinet < index or (place.cabinet == index and place.cable < cable)) {
+          any item in ranked { item.1 == place }
+        }
+      }
+
       if slot is some(bus) {
         ranked.push((bus.rank(now, supply), Place { cabinet: index, cable }))
       }
