@@ -1,6 +1,6 @@
 // One cabinet: its power modules, and the buses on its cables.
 import ./battery { Kw }
-import ./bus { Bus, has_taken_step, need_of }
+import ./bus { Bus, has_taken_step, need_of, spare_of }
 import ./checks
 import ./dealing { Bid, Plan }
 import ./layout { Cable, Layout }
@@ -12,8 +12,8 @@ import ./times { Time }
 // step, their module would do little but switch between them.
 const deal_interval = 5 * times.minute
 
-// How the modules were last dealt out, and when that's next due if no bus's needs change.
-type Deal { bids: List<Bid>, plan: Plan, expires: Time }
+// How and when the modules were last dealt out. A new departure makes it outdated.
+type Deal { bids: List<Bid>, plan: Plan, held_at: Time, is_outdated: Bool = false }
   claim dealing.is_within_bids(@plan, @bids) and dealing.favors_least_spare(@plan, @bids)
 
 pub type Cabinet {
@@ -59,7 +59,7 @@ pub spec fn kw_on(modules: [PowerModule], cable: Int) -> Int {
 }
 
 pub fn Cabinet.new(layout: Layout) -> Cabinet {
-  claim total_kw(result.modules) == 0 and result.layout == layout
+  claim total_kw(result.modules) == 0 and result.layout == layout and result.deal.is_outdated
 
   Cabinet {
     layout,
@@ -68,7 +68,8 @@ pub fn Cabinet.new(layout: Layout) -> Cabinet {
     deal: Deal {
       bids: List.filled(layout.cables, no_bid),
       plan: List.filled(layout.modules, none),
-      expires: 0,
+      held_at: 0,
+      is_outdated: true,
     },
   }
 }
@@ -124,6 +125,67 @@ pub spec fn keeps_buses(before: Cabinet, after: Cabinet) -> Bool {
   }
 }
 
+// How many whole modules it takes to cover the need of the bus on this cable, if there is one.
+spec fn modules_needed(slot: Bus?, layout: Layout, now: Time) -> Int {
+  if slot is some(bus) { need_of(bus, now).ceil_div(layout.module_kw) } else { 0 }
+}
+
+// Each bid is that of the bus that's now on its cable.
+spec fn are_true_bids(bids: [Bid], buses: [Bus?], layout: Layout, now: Time) -> Bool {
+  bids.size == buses.size and every cable, slot in buses {
+    bids[cable].modules == modules_needed(slot, layout, now)
+      and if slot is some(bus) {
+        bids[cable].spare == spare_of(bus, now, layout.modules * layout.module_kw)
+      }
+  }
+}
+
+// A step brings a new deal if a departure or a bus's needs have changed, or five minutes are up.
+// Otherwise the old deal stands.
+pub spec fn has_renewed_deal(before: Cabinet, after: Cabinet, now: Time) -> Bool {
+  has_new_needs = any cable, slot in after.buses {
+    before.deal.bids.get(cable)?.modules != modules_needed(slot, after.layout, now)
+  }
+
+  if before.deal.is_outdated or has_new_needs or now - before.deal.held_at >= 300 {
+    after.deal.held_at == now
+      and not after.deal.is_outdated
+      and are_true_bids(after.deal.bids, after.buses, after.layout, now)
+  } else {
+    after.deal == before.deal
+  }
+}
+
+// The deal stands, except that it's outdated if a bus's departure has changed.
+pub spec fn keeps_deal(before: Cabinet, after: Cabinet) -> Bool {
+  has_new_departure = any cable, slot in before.buses {
+    slot is some(was)
+      and after.buses.get(cable) is some(some(same))
+      and same.departure != was.departure
+  }
+
+  (after.deal.bids, after.deal.plan, after.deal.held_at)
+      == (before.deal.bids, before.deal.plan, before.deal.held_at)
+    and after.deal.is_outdated == (before.deal.is_outdated or has_new_departure)
+}
+
+pub spec fn has_recent_deal(cabinet: Cabinet, now: Time) -> Bool {
+  cabinet.deal.is_outdated or now - 300 < cabinet.deal.held_at <= now
+}
+
+// Each module has gone where it was dealt, unless its current had to stop first. One that was
+// there already isn't switching.
+pub spec fn has_followed_deal(before: Cabinet, after: Cabinet) -> Bool {
+  after.modules.size == before.modules.size and every index, each in after.modules {
+    (each.cable == after.deal.plan[index] or before.modules[index].kw > 0)
+      and each.is_switching == (before.modules[index].cable != after.deal.plan[index])
+  }
+}
+
+pub spec fn has_same_buses_and_deal(before: Cabinet, after: Cabinet) -> Bool {
+  after.buses == before.buses and after.deal == before.deal
+}
+
 pub fn Cabinet.plug(edit self, cable: Cable, take bus: Bus) {
   if cable >= @buses.size { fail Rejection.no_cable }
   if @buses[cable] is not none { fail Rejection.occupied }
@@ -134,7 +196,7 @@ pub fn Cabinet.set_departure(edit self, cable: Cable, time: Time, now: Time) {
   edit bus = @buses[cable] else fail Rejection.no_bus
   is_change = bus.departure != time
   bus.set_departure(time, now)
-  if is_change { @deal.expires = now }
+  if is_change { @deal.is_outdated = true }
 }
 
 pub fn Cabinet.turn_off(edit self) {
@@ -156,7 +218,7 @@ pub spec fn could_take_more(cabinet: Cabinet, cable: Int, now: Time) -> Bool {
 // Returns how much that was.
 pub fn Cabinet.feed(edit self, cable: Cable, budget: Kw, now: Time) -> Kw {
   claim result <= budget and total_kw(@modules) == total_kw(old @modules) + result
-  claim has_same_switches(old self, self) and @buses == old @buses
+  claim has_same_switches(old self, self) and has_same_buses_and_deal(old self, self)
   claim every other: Int {
     if other != cable {
       kw_on(@modules, other) == kw_on(old @modules, other)
@@ -208,6 +270,7 @@ pub fn Cabinet.feed(edit self, cable: Cable, budget: Kw, now: Time) -> Kw {
 pub fn Cabinet.step(edit self, now: Time) -> List<Bus> {
   claim total_kw(@modules) == 0 and has_begun_step(old self, self)
   claim has_charged_buses(old self, self, now)
+  claim has_renewed_deal(old self, self, now) and has_followed_deal(old self, self)
 
   step_buses(edit @buses, @modules)
   @deal.renew(collect_bids(@buses, @layout, now), @modules, now)
@@ -250,7 +313,7 @@ fn follow_plan(edit modules: List<PowerModule>, plan: [Cable?]) {
 const no_bid = Bid { modules: 0, spare: Int.max_value() }
 
 fn collect_bids(buses: [Bus?], layout: Layout, now: Time) -> List<Bid> {
-  claim result.size == buses.size
+  claim are_true_bids(result, buses, layout, now)
   claim every cable, bid in result { bid.modules == 0 or has_passed(buses, cable) }
 
   buses.map(slot => bid_of(slot, layout, now))
@@ -268,12 +331,18 @@ fn Deal.renew(edit self, take bids: List<Bid>, modules: [PowerModule], now: Time
   proved require bids.size == @bids.size and modules.size == @plan.size
   claim @bids.size == bids.size and @plan.size == modules.size
   claim every cable, bid in @bids { bid.modules == bids[cable].modules }
+  spec has_new_needs = any cable, bid in old bids { bid.modules != (old @bids)[cable].modules }
+  claim if old @is_outdated or has_new_needs or now - old @held_at >= 300 {
+    @bids == old bids and @held_at == now and not @is_outdated
+  } else {
+    self == old self
+  }
 
   has_same_needs = every cable, bid in bids { bid.modules == @bids[cable].modules }
-  if has_same_needs and now < @expires { return }
+  if has_same_needs and not @is_outdated and now < @held_at + deal_interval { return }
 
   plan = dealing.deal(modules.map(each => each.cable), bids)
-  self = Deal { bids, plan, expires: now + deal_interval }
+  self = Deal { bids, plan, held_at: now }
 }
 
 // A cable stays locked until every module has been switched off it.

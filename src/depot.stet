@@ -17,6 +17,9 @@ pub type Depot {
   // The site never draws more than it's allowed, or than its grid connection can carry.
   claim @cabinets.sum(each => total_kw(each.modules)) <= @allowance <= @layout.site_kw
 
+  // No cabinet goes by a deal that's five minutes old.
+  claim every each in @cabinets { cabinet.has_recent_deal(each, @now) }
+
   // No module is switched while current flows.
   claim every method {
     @cabinets.size == old @cabinets.size and every index, each in @cabinets {
@@ -28,10 +31,12 @@ pub type Depot {
   claim every method except [set_allowance] { @allowance == old @allowance }
   claim every method { @layout == old @layout }
 
-  // Between steps, no time passes, no bus leaves and no battery changes.
+  // Between steps, no time passes, no bus leaves, no battery changes and no deal is held.
   claim every method except [step] {
-    @now == old @now
-      and every index, each in @cabinets { cabinet.keeps_buses((old @cabinets)[index], each) }
+    @now == old @now and every index, each in @cabinets {
+      cabinet.keeps_buses((old @cabinets)[index], each)
+        and cabinet.keeps_deal((old @cabinets)[index], each)
+    }
   }
 
 pub fn Depot.new(layout: Layout, now: Time) -> Depot {
@@ -78,6 +83,14 @@ pub fn Depot.plug(edit self, place: Place, take bus: Bus) {
 }
 
 pub fn Depot.set_departure(edit self, name: Str, time: Time) {
+  claim if succeeds {
+    any each in @cabinets {
+      any slot in each.buses {
+        slot is some(bus) and bus.name == name and bus.departure == time
+      }
+    }
+  }
+
   place = @find(name) else fail Rejection.no_bus
   @cabinets[place.cabinet].set_departure(place.cable, time, @now)
 }
@@ -133,6 +146,8 @@ pub fn Depot.step(edit self) -> ignorable List<Bus> {
   claim serves_most_urgent(@cabinets, @allowance, @layout.modules * @layout.module_kw, @now)
   claim every index, each in @cabinets {
     cabinet.has_charged_buses((old @cabinets)[index], each, @now)
+      and cabinet.has_renewed_deal((old @cabinets)[index], each, @now)
+      and cabinet.has_followed_deal((old @cabinets)[index], each)
   }
 
   @now += times.step
@@ -149,15 +164,20 @@ fn share_allowance(edit cabinets: List<Cabinet>, allowance: Kw, supply: Kw, now:
   proved require every each in cabinets { total_kw(each.modules) == 0 }
   claim cabinets.sum(each => total_kw(each.modules)) <= allowance
   claim has_same_switches(old cabinets, cabinets)
-  claim every index, each in cabinets { each.buses == (old cabinets)[index].buses }
+  claim every index, each in cabinets {
+    cabinet.has_same_buses_and_deal((old cabinets)[index], each)
+  }
+
   claim serves_most_urgent(cabinets, allowance, supply, now)
 
   var left = allowance
   order = by_urgency(cabinets, supply, now)
   for turn, place in order {
     invariant cabinets.sum(each => total_kw(each.modules)) + left == allowance
-    invariant cabinets.size == old cabinets.size
-      and every index, each in cabinets { each.buses == (old cabinets)[index].buses }
+    invariant cabinets.size == old cabinets.size and every index, each in cabinets {
+      cabinet.has_same_buses_and_deal((old cabinets)[index], each)
+    }
+
     invariant every other: Place {
       if is_powered(cabinets, other) {
         (left == 0 or not is_held_back(cabinets, other, now)) and every later in turn..order.size {
