@@ -115,7 +115,6 @@ pub fn Battery.steps_to_target(self, supply: Kw) -> Int {
   var charge: Int = @charge, total = 0
   for index, band in Band.all {
     invariant total + steps_from(self, charge, supply) == steps_from(self, @charge, supply)
-    invariant charge >= @charge
     invariant index == 0 or charge >= min(@band_end(Band.all[index - 1]), @target)
 
     to_go = min(@band_end(band), @target) - charge

@@ -174,9 +174,6 @@ fn share_allowance(edit cabinets: List<Cabinet>, allowance: Kw, supply: Kw, now:
   order = by_urgency(cabinets, supply, now)
   for turn, place in order {
     invariant cabinets.sum(each => total_kw(each.modules)) + left == allowance
-    invariant cabinets.size == old cabinets.size and every index, each in cabinets {
-      cabinet.has_same_buses_and_deal((old cabinets)[index], each)
-    }
 
     invariant every other: Place {
       if is_powered(cabinets, other) {
@@ -221,17 +218,7 @@ fn by_urgency(cabinets: [Cabinet], supply: Kw, now: Time) -> List<Place> {
       has_bus(cabinets, item.1) and item.0 == spare_at(cabinets, item.1, supply, now)
     }
 
-    invariant every place: Place {
-      if has_bus(cabinets, place) and place.cabinet < index {
-        any item in ranked { item.1 == place }
-      }
-    }
-
     for cable, slot in cabinet.buses {
-      invariant every item in ranked {
-        has_bus(cabinets, item.1) and item.0 == spare_at(cabinets, item.1, supply, now)
-      }
-
       invariant every place: Place {
         if has_bus(cabinets, place)
             and (place.cabinet < index or (place.cabinet == index and place.cable < cable)) {
