@@ -227,6 +227,10 @@ pub fn Cabinet.feed(edit self, cable: Cable, budget: Kw, now: Time) -> Kw {
   }
 
   claim kw_on(@modules, cable) == kw_on(old @modules, cable) + result
+  claim if result > 0 {
+    @buses[cable] is some(fed) and kw_on(@modules, cable) <= need_of(fed, now)
+  }
+
   claim if budget == 0 or not could_take_more(old self, cable, now) { @modules == old @modules }
   claim if kw_on(old @modules, cable) == 0 and result < budget {
     not could_take_more(self, cable, now)

@@ -28,16 +28,23 @@ pub spec fn favors_least_spare(plan: [Cable?], bids: [Bid]) -> Bool {
   }
 }
 
+// Each move in a deal lowers this, since it gives a module to a bus with less time to spare.
+spec fn slack_of(owner: Cable?, bids: [Bid]) -> Int {
+  if owner is some(cable) and cable < bids.size { bids[cable].spare + (1 << 63) } else { 1 << 64 }
+}
+
 // `connected` says where the modules are now. Moving one costs charging time, so a bus keeps what
 // it has unless it can't use it, or a bus with less time to spare can.
 pub fn deal(connected: [Cable?], bids: [Bid]) -> Plan {
   claim result.size == connected.size
   claim is_within_bids(result, bids)
   claim favors_least_spare(result, bids)
+  claim terminates  // Every caller waits while a deal is held.
 
   var plan = without_surplus(connected, bids)
   loop {
     invariant plan.size == connected.size and is_within_bids(plan, bids)
+    decreases plan.sum(owner => slack_of(owner, bids))
 
     needy = most_urgent_in_need(plan, bids) else return plan
     index = easiest_to_give(plan, bids) else return plan

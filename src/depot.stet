@@ -1,6 +1,6 @@
 // The whole site. Nothing here waits or uses a port.
 import ./battery { Kw }
-import ./bus { Bus, spare_of }
+import ./bus { Bus, need_of, spare_of }
 import ./cabinet { Cabinet, could_take_more, kw_on, total_kw }
 import ./layout { Layout, Place }
 import ./rejection { Rejection }
@@ -126,10 +126,20 @@ spec fn serves_most_urgent(cabinets: [Cabinet], allowance: Int, supply: Int, now
   }
 }
 
+// Current only flows into a bus that has passed its checks, isn't full and isn't due out.
+spec fn serves_only_needs(cabinets: [Cabinet], now: Time) -> Bool {
+  every each in cabinets {
+    every cable, slot in each.buses {
+      if slot is some(bus) { kw_on(each.modules, cable) <= need_of(bus, now) }
+    }
+  }
+}
+
 // The draw follows at once, and doesn't wait for the next step.
 pub fn Depot.set_allowance(edit self, allowance: Kw) {
   claim succeeds == (allowance <= @layout.site_kw)
   claim if succeeds { @allowance == allowance } else { self == old self }
+  claim if succeeds { serves_only_needs(@cabinets, @now) }
   claim if succeeds {
     serves_most_urgent(@cabinets, allowance, @layout.modules * @layout.module_kw, @now)
   }
@@ -143,6 +153,7 @@ pub fn Depot.set_allowance(edit self, allowance: Kw) {
 // Lets ten seconds pass, and returns the buses that left.
 pub fn Depot.step(edit self) -> ignorable List<Bus> {
   claim @now == old @now + 10
+  claim serves_only_needs(@cabinets, @now)
   claim serves_most_urgent(@cabinets, @allowance, @layout.modules * @layout.module_kw, @now)
   claim every index, each in @cabinets {
     cabinet.has_charged_buses((old @cabinets)[index], each, @now)
@@ -168,12 +179,14 @@ fn share_allowance(edit cabinets: List<Cabinet>, allowance: Kw, supply: Kw, now:
     cabinet.has_same_buses_and_deal((old cabinets)[index], each)
   }
 
+  claim serves_only_needs(cabinets, now)
   claim serves_most_urgent(cabinets, allowance, supply, now)
 
   var left = allowance
   order = by_urgency(cabinets, supply, now)
   for turn, place in order {
     invariant cabinets.sum(each => total_kw(each.modules)) + left == allowance
+    invariant serves_only_needs(cabinets, now)
 
     invariant every other: Place {
       if is_powered(cabinets, other) {
