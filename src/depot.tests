@@ -1,15 +1,27 @@
-// Plays generated nights in a small, crowded depot, and watches the rules from outside.
+// Plays generated nights in small, crowded depots, and watches the rules from outside.
 import ./battery { Battery, Percent }
 import ./checks { Wiring }
 import ./forecast
 
-const module_kw = 50
-const small = Layout { cabinets: 2, cables: 3, modules: 3, module_kw, site_kw: 250 }
+const small = Layout { cabinets: 2, cables: 3, modules: 3, module_kw: 50, site_kw: 250 }
 
 type Spot = Int where 0 <= it < 6
 type Minutes = Int where 1 <= it <= 60
 type Steps = Int where 1 <= it <= 60
 type Allowance = Int where 0 <= it <= 250
+
+type FewCabinets = Int where 1 <= it <= 3
+type Few = Int where 1 <= it <= 6
+type ModuleKw = Int where 1 <= it <= 250
+type SiteKw = Int where 0 <= it <= 600
+
+data Shape {
+  cabinets: FewCabinets,
+  cables: Few,
+  modules: Few,
+  module_kw: ModuleKw,
+  site_kw: SiteKw,
+}
 
 table Model | kwh: Int | kw: Int {
   tiny      | 1        | 500
@@ -32,13 +44,17 @@ type Actions = List<Action> where it.size <= 24
 fn plug_in(edit site: Depot, spot: Spot, arrival: Arrival, target: Percent, is_leaky: Bool) {
   battery = Battery(arrival.model.kwh, arrival.model.kw, arrival.charge, target)
   wiring = Wiring { volts: 650, insulation_kohm: if is_leaky { 1 } else { 1_000 } }
-  site.plug(Place { cabinet: spot / 3, cable: spot % 3 }, Bus("{spot}", battery, wiring))
+  place = Place { cabinet: spot / site.layout.cables, cable: spot % site.layout.cables }
+  site.plug(place, Bus("{spot}", battery, wiring))
   if arrival.stay is some(minutes) { site.set_departure("{spot}", site.now + 60 * minutes) }
 }
 
-fn play(arrivals: [Arrival; 5], actions: [Action]) -> Depot {
-  var site = Depot(small, 0)
-  for spot, arrival in arrivals { plug_in(edit site, spot, arrival, 100, false) }
+fn play(layout: Layout, arrivals: [Arrival; 5], actions: [Action]) -> Depot {
+  var site = Depot(layout, 0)
+  for spot, arrival in arrivals {
+    if spot < layout.cabinets * layout.cables { plug_in(edit site, spot, arrival, 100, false) }
+  }
+
   for action in actions {
     before = site
     act(edit site, action) catch _ { expect site == before }
@@ -71,21 +87,25 @@ fn checked_step(edit site: Depot) -> List<Bus> {
   departed
 }
 
+const far_off = 1 << 40  // The time to spare of a bus that has no departure.
+
 // What an onlooker can tell about one bus.
-data Seen { cabinet: Size, spare: Int, wants_kw: Int, kw: Int, modules: Int, settled: Int }
+data Seen { cabinet: Size, spare: Int, wants_kw: Int, usable_kw: Int, kw: Int, modules: Int }
 
 fn look_at(site: Depot, place: Place) -> Seen {
   bus = site.bus_at(place)
   own = site.cabinets[place.cabinet].modules.filter(each => each.cable == place.cable)
   is_staying = (bus.departure else Int.max_value()) > site.now
-  charging_time = 10 * bus.battery.steps_to_target(3 * module_kw)
+  module_kw = site.layout.module_kw
+  charging_time = 10 * bus.battery.steps_to_target(site.layout.modules * module_kw)
+  wants_kw = if is_staying and bus.stage is :passed { bus.battery.accepts() } else { 0 }
   Seen {
     cabinet: place.cabinet,
-    spare: bus.departure.map(time => time - site.now - charging_time) else 1_000_000,
-    wants_kw: if is_staying and bus.stage is :passed { bus.battery.accepts() } else { 0 },
+    spare: bus.departure.map(time => time - site.now - charging_time) else far_off,
+    wants_kw,
+    usable_kw: min(wants_kw, own.count(each => not each.is_switching) * module_kw),
     kw: own.sum(each => each.kw),
     modules: own.size,
-    settled: own.count(each => not each.is_switching),
   }
 }
 
@@ -94,7 +114,8 @@ fn look(site: Depot) -> List<Seen> { site.occupied_places().map(place => look_at
 fn check_safety(site: Depot) {
   modules = site.cabinets.flat_map(cabinet => cabinet.modules)
   expect modules.sum(each => each.kw) <= site.allowance
-  expect modules.all(each => each.kw <= module_kw and (each.kw == 0 or not each.is_switching))
+  expect modules.all(each => each.kw <= site.layout.module_kw)
+  expect modules.all(each => each.kw == 0 or not each.is_switching)
   for cabinet in site.cabinets {
     for each in cabinet.modules {
       if each.cable is some(cable) { expect cabinet.buses[cable]?.stage == :passed }
@@ -105,27 +126,26 @@ fn check_safety(site: Depot) {
 // No allowance goes to waste, and none goes to a bus while a more urgent one could use it.
 fn check_power(site: Depot) {
   buses = look(site)
-  expect buses.sum(bus => bus.kw) == min(site.allowance, buses.sum(bus => usable_kw(bus)))
+  expect buses.sum(bus => bus.kw) == min(site.allowance, buses.sum(bus => bus.usable_kw))
   for bus in buses {
-    expect bus.kw <= usable_kw(bus)
-    if bus.kw < usable_kw(bus) {
+    expect bus.kw <= bus.usable_kw
+    if bus.kw < bus.usable_kw {
       expect buses.all(other => other.kw == 0 or other.spare <= bus.spare)
     }
   }
 }
 
-fn usable_kw(bus: Seen) -> Int { min(bus.wants_kw, bus.settled * module_kw) }
-
 // Once a cabinet has finished switching, a bus only lacks a module if all of them are needed by
 // buses that it hadn't overtaken five minutes ago.
 fn check_modules(site: Depot) {
+  module_kw = site.layout.module_kw
   for index, cabinet in site.cabinets {
     if cabinet.modules.any(each => each.is_switching) { continue }
     buses = look(site).filter(bus => bus.cabinet == index)
     for bus in buses {
       expect bus.modules <= bus.wants_kw.ceil_div(module_kw)
       if bus.modules * module_kw >= bus.wants_kw { continue }
-      expect buses.sum(other => other.modules) == 3
+      expect buses.sum(other => other.modules) == site.layout.modules
       expect buses.all(other => other.modules == 0 or other.spare <= bus.spare + 300)
     }
   }
@@ -156,7 +176,20 @@ test "every rule holds all night, and the buses that leave short are those that 
   arrivals: [Arrival; 5],
   actions: Actions,
 ) {
-  var site = play(arrivals, actions), departed = List<Bus>()
+  check_night(small, arrivals, actions)
+}
+
+test "the same goes for depots of other shapes" (
+  shape: Shape,
+  arrivals: [Arrival; 5],
+  actions: Actions,
+) {
+  Shape { cabinets, cables, modules, module_kw, site_kw } = shape
+  check_night(Layout { cabinets, cables, modules, module_kw, site_kw }, arrivals, actions)
+}
+
+fn check_night(layout: Layout, arrivals: [Arrival; 5], actions: [Action]) {
+  var site = play(layout, arrivals, actions), departed = List<Bus>()
   predicted = forecast.short_buses(site)
   while site.occupied_places().any(place => site.bus_at(place).departure is not none) {
     departed.append(checked_step(edit site))
@@ -172,7 +205,7 @@ test "a bus with a minute to spare and the depot to itself leaves full" (
   var site = Depot(small, 0)
   plug_in(edit site, 0, Arrival { model, charge, stay: none }, 100, false)
   battery = site.bus_at(Place { cabinet: 0, cable: 0 }).battery
-  site.set_departure("0", 10 * battery.steps_to_target(3 * module_kw) + 60)
+  site.set_departure("0", 10 * battery.steps_to_target(3 * small.module_kw) + 60)
   expect forecast.short_buses(site).is_empty()
 }
 
