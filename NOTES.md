@@ -47,5 +47,7 @@ SPEC.md is a short brief. These are the choices that its owner is most likely to
 - Percentages and minutes to spare are rounded down, and a shortfall in kWh is rounded up.
 - `progress` is sent at each tenth of a battery. The latest 100,000 events are kept, and a watcher
   that falls further behind sees a gap in their numbers.
+- Within a step, a bus's `passed` comes before any module is `switched` onto it, and its `left`
+  comes after the last is switched off it. A bus that arrives at its target has no `ready` event.
 - A caller that's silent for ten minutes is disconnected, unless it's watching.
 - Other callers can act while an ADVANCE is under way, and two at once add up.

@@ -51,7 +51,8 @@ fn between(before: Depot, after: Depot) -> List<Text> {
   for index, cabinet in after.cabinets {
     earlier = before.cabinets[index]
     for cable, slot in cabinet.buses {
-      add_bus_events(edit events, earlier.buses[cable], slot, Place { cabinet: index, cable })
+      bus = slot else continue
+      add_bus_events(edit events, earlier.buses[cable], bus, Place { cabinet: index, cable })
     }
 
     for position, each in cabinet.modules {
@@ -60,21 +61,20 @@ fn between(before: Depot, after: Depot) -> List<Text> {
       to = reports.bus_on_module(after, index, position)
       events.push("switched module={layout.module_label(index, position)} from={from} to={to}")
     }
+
+    // Departures come last, or a watcher would see a bus drive off with a module still on it.
+    for cable, slot in earlier.buses {
+      // A bus takes no charge in its last step, so `gone` has what it left with.
+      if slot is some(gone) and cabinet.buses[cable] is none {
+        events.push("left bus={gone.name} {reports.outcome_fields(gone.battery)}")
+      }
+    }
   }
 
   events
 }
 
-fn add_bus_events(edit events: List<Text>, before: Bus?, after: Bus?, place: Place) {
-  bus = after else {
-    // A bus takes no charge in its last step, so `gone` has what it left with.
-    if before is some(gone) {
-      events.push("left bus={gone.name} {reports.outcome_fields(gone.battery)}")
-    }
-
-    return
-  }
-
+fn add_bus_events(edit events: List<Text>, before: Bus?, bus: Bus, place: Place) {
   was = before else return events.push("plugged bus={bus.name} cable={place.label()}")
 
   if bus.stage != was.stage and bus.stage is :passed | :failed_voltage | :failed_insulation {

@@ -11,6 +11,10 @@ fn with_server_at_speed(speed: Int, scenario: fn()) {
   scenarios.run(main, settings: ["--listen", "127.0.0.1:8090", "--speed", "{speed}"], scenario)
 }
 
+fn with_options(options: [Text], scenario: fn()) {
+  scenarios.run(main, settings: options + ["--listen=127.0.0.1:8090", "--speed=0"], scenario)
+}
+
 // Sends a request on the named connection, which stays open, and returns the reply.
 fn send(connection: Str, request: Str) -> Text {
   write_bytes(connection, "{request}\n", 10s).bytes().utf8_lossy().trim_end()
@@ -349,6 +353,45 @@ test "a watcher is told what happens to a bus from its arrival to its departure"
       "EVENT 7 1/20:20:40 ready bus=42 charge=30",
       "EVENT 8 1/20:20:50 switched module=A.m1 from=42 to=-",
       "EVENT 9 1/21:00:00 left bus=42 charge=30 target=30 short_kwh=0",
+    ]
+  })
+}
+
+test "a watcher sees a module go to a more urgent bus, and come back when that one is ready" {
+  with_options(["--modules=1"], () => {
+    expect send("watcher", "WATCH") == "OK"
+    given(["PLUG slow A1 0 battery=10 target=30", "ADVANCE 110s"])
+    given(["PLUG urgent A2 0 battery=10 target=20", "DEPART urgent 20:30", "ADVANCE 1h"])
+
+    // A module gives each of these batteries a tenth in a minute.
+    expect receive("watcher") == [
+      "EVENT 1 1/20:00:00 plugged bus=slow cable=A1",
+      "EVENT 2 1/20:00:30 passed bus=slow",
+      "EVENT 3 1/20:00:30 switched module=A.m1 from=- to=slow",
+      "EVENT 4 1/20:01:40 progress bus=slow charge=10",
+      "EVENT 5 1/20:01:50 plugged bus=urgent cable=A2",
+      "EVENT 6 1/20:01:50 scheduled bus=urgent departs=1/20:30:00",
+      "EVENT 7 1/20:02:20 passed bus=urgent",
+      "EVENT 8 1/20:02:30 switched module=A.m1 from=slow to=urgent",
+      "EVENT 9 1/20:03:40 progress bus=urgent charge=10",
+      "EVENT 10 1/20:04:40 ready bus=urgent charge=20",
+      "EVENT 11 1/20:04:50 switched module=A.m1 from=urgent to=slow",
+      "EVENT 12 1/20:05:20 progress bus=slow charge=20",
+      "EVENT 13 1/20:06:20 ready bus=slow charge=30",
+      "EVENT 14 1/20:06:30 switched module=A.m1 from=slow to=-",
+      "EVENT 15 1/20:30:00 left bus=urgent charge=20 target=20 short_kwh=0",
+    ]
+  })
+}
+
+test "a watcher is told that a bus's module is off it before it's told that the bus has left" {
+  with_options(["--modules=1"], () => {
+    given(["PLUG first A1 10", "DEPART first 20:02", "PLUG next A2 10", "ADVANCE 1m"])
+    expect send("watcher", "WATCH") == "OK"
+    given(["ADVANCE 2m"])
+    expect receive("watcher") == [
+      "EVENT 7 1/20:02:10 switched module=A.m1 from=first to=next",
+      "EVENT 8 1/20:02:10 left bus=first charge=10 target=100 short_kwh=359",
     ]
   })
 }
