@@ -110,6 +110,53 @@ test "a line that's too long is refused" {
   })
 }
 
+test "a line may have 1,024 bytes, and one more closes the connection" {
+  with_server(() => {
+    expect ask("STATUS".pad_end(1_024)) == "OK 0"
+    reply = write_bytes("caller", "{"STATUS".pad_end(1_025)}\nPLUG 42 A1 20\n", 1s)
+    expect reply.bytes() == "ERR too_long a line can have 1024 bytes\n"
+    expect reply.is_closed()
+    expect send("other", "STATUS") == "OK 0"
+  })
+}
+
+fn is_connected(connection: Str) -> Bool { not write_bytes(connection, "", 100ms).is_closed() }
+
+test "a caller that's silent for ten minutes is disconnected" {
+  with_server(() => {
+    // It may have said nothing at all, or stopped in the middle of a line.
+    _ = write_bytes(
+      "caller",
+      each("", "SITE\n", "WATCH 0\n", "PLUG 42 A1 20", "WATCH\nPLUG 42 A1 20"),
+      1s,
+    )
+    wait(595s)
+    expect is_connected("caller")
+    wait(10s)
+    expect not is_connected("caller")
+    expect send("other", "STATUS") == "OK 0"
+  })
+}
+
+test "each request gives a caller another ten minutes" {
+  with_server(() => {
+    for _ in 0..3 {
+      given(["SITE"])
+      wait(595s)
+      expect is_connected("caller")
+    }
+  })
+}
+
+test "a watcher's request may arrive in pieces, with events in between" {
+  with_server(() => {
+    expect write_bytes("watcher", "WATCH\nALLOW 1", 1s).bytes() == "OK\n"
+    given(["ALLOW 5"])
+    expect receive("watcher") == ["EVENT 1 1/20:00:00 allowance kw=5"]
+    expect send("watcher", "23") == "OK draw=0\nEVENT 2 1/20:00:00 allowance kw=123"
+  })
+}
+
 test "when callers want the same cable at once, only one gets it" {
   with_server(() => {
     replies = simulate(only: [], () => tasks.map_index(3, i => send("c{i}", "PLUG {i} A1 20")))
