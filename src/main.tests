@@ -1,6 +1,6 @@
 // These tests run the real main on a simulated network and clock.
 import tasks
-import server/scenarios { checkpoint, send_sigterm, wait, write_bytes }
+import server/scenarios { checkpoint, run_command, send_sigterm, wait, write_bytes }
 
 with scenarios
 
@@ -73,18 +73,25 @@ test "a refused request is told why, and changes nothing" {
       ("PLUG 42 A2 20", "duplicate"),
       ("PLUG 7 A2 20 volts=0", "bad"),
       ("PLUG 7 A2 20 max=0", "bad"),
+      ("PLUG 7 A2 20 max=2001", "bad"),
+      ("PLUG 7 A2 20 battery=2001", "bad"),
+      ("PLUG 7 A2 20 volts=10001", "bad"),
+      ("PLUG 7 A2 20 insulation=-1", "bad"),
+      ("PLUG {"x".repeat(33)} A2 20", "bad"),
       ("DEPART 42", "args"),
       ("DEPART 42 24:00", "bad"),
       ("DEPART 7 06:00", "no_bus"),
       ("UNPLUG 7", "no_bus"),
       ("ALLOW -1", "bad"),
       ("ALLOW 601", "over_limit"),
+      ("ALLOW 1000001", "bad"),
       ("WATCH 0", "bad"),
       ("WATCH 3", "bad"),
       ("ADVANCE", "args"),
       ("ADVANCE 10", "bad"),
       ("ADVANCE 15s", "bad"),
       ("ADVANCE 25h", "bad"),
+      ("ADVANCE 86410s", "bad"),
       ("ADVANCE 9223372036854775807h", "bad"),
       ("STATUS 7", "no_bus"),
     ] {
@@ -101,6 +108,15 @@ test "a line that isn't a command closes the connection, and the lines after it 
     expect reply.bytes() == "ERR unknown that isn't a command\n"
     expect reply.is_closed()
     expect ask("STATUS") == "OK 0"
+  })
+}
+
+test "a blank line isn't a command, and nor is one in lower case or one that isn't text" {
+  with_server(() => {
+    not_text: List<u8> = [0xff, '\n']
+    reply = write_bytes("stranger", each("\n".bytes, "site\n".bytes, not_text[..]), 1s)
+    expect reply.bytes() == "ERR unknown that isn't a command\n"
+    expect reply.is_closed()
   })
 }
 
@@ -468,5 +484,110 @@ test "when the allowance is lowered as the clock moves, the draw ends up within 
     requests = ["ADVANCE 10s", "ALLOW 25", "ADVANCE 10s"]
     _ = simulate(only: [], () => tasks.map_index(3, i => send("c{i}", requests[i])))
     expect ask("SITE") == "OK time=1/20:00:50 draw=25 allowance=25 limit=600 buses=1"
+  })
+}
+
+test "by default there are four cabinets, and a minute passes each second from eight o'clock" {
+  scenarios.run(main, settings: ["--listen=127.0.0.1:8090"], () => {
+    wait(10s)
+    expect ask("SITE").starts_with("OK time=1/20:10:")
+    expect ask("SITE").ends_with(" draw=0 allowance=600 limit=600 buses=0")
+    expect ask("MODULES").lines().last() == "D.m4 open bus=- kw=0"
+  })
+}
+
+test "an option that's out of range stops the server from starting" {
+  scenarios.run(main, autostart: false, () => {
+    for (option, values) in [
+      ("--cabinets", ["0", "27"]),
+      ("--cables", ["0", "13"]),
+      ("--modules", ["0", "13"]),
+      ("--module-kw", ["0", "2001"]),
+      ("--site-kw", ["-1", "1000001"]),
+      ("--start", ["24:00", "8:00"]),
+      ("--speed", ["-1", "3601"]),
+    ] {
+      for value in values {
+        outcome = run_command("--listen=127.0.0.1:8090 {option}={value}")
+        expect outcome.exit_code == 2 and outcome.stderr.contains(option)
+      }
+    }
+
+    expect run_command("--speed=0").exit_code == 2  // It has no address.
+  })
+}
+
+test "a second server on the same address fails, and the first carries on" {
+  with_server(() => {
+    expect run_command("--listen=127.0.0.1:8090").exit_code == 1
+    given(["SITE"])
+  })
+}
+
+test "each option sets its own part of the depot" {
+  options: List<Text> = [
+    "--cabinets=2", "--cables=3", "--modules=5", "--module-kw=7", "--site-kw=33",
+  ]
+  with_options(options + ["--start=06:15"], () => {
+    expect ask(each("PLUG 7 C1 20", "PLUG 7 A4 20")).starts_with("ERR no_cable ")
+    given(["PLUG 42 B3 20", "ADVANCE 40s"])
+    expect ask("SITE") == "OK time=1/06:15:40 draw=33 allowance=33 limit=33 buses=1"
+    expect ask("MODULES").lines()[9..]
+      == ["B.m4 connected bus=42 kw=7", "B.m5 connected bus=42 kw=5"]
+  })
+}
+
+test "the smallest depot charges the smallest bus" {
+  options: List<Text> = [
+    "--cabinets=1", "--cables=1", "--modules=1", "--module-kw=1", "--site-kw=1",
+  ]
+  with_options(options + ["--start=00:00"], () => {
+    given(["PLUG 1 A1 0 battery=1 max=1", "ADVANCE 3630s"])
+    expect state_of("1") == "charging"
+    given(["ADVANCE 10s"])
+    expect state_of("1") == "ready"
+  })
+}
+
+test "the largest depot charges the largest bus, on its last cable" {
+  options: List<Text> = ["--cabinets=26", "--cables=12", "--modules=12", "--module-kw=2000"]
+  with_options(options + ["--site-kw=1000000", "--start=23:59"], () => {
+    name = "x".repeat(32)
+    given(["PLUG {name} Z12 0 battery=2000 max=2000 volts=1000", "ADVANCE 1m"])
+    expect ask("SITE") == "OK time=2/00:00:00 draw=2000 allowance=1000000 limit=1000000 buses=1"
+    expect ask("MODULES").lines()[301] == "Z.m1 connected bus={name} kw=2000"
+    given(["ADVANCE 90m"])
+    expect [state_of(name), field_of(name, "charge")] == ["ready", "100"]
+  })
+}
+
+test "a site with no power at all charges nothing, as SHORT knows a whole day ahead" {
+  with_options(["--site-kw=0", "--cabinets=1"], () => {
+    given(["PLUG 42 A1 20"])
+    expect ask("DEPART 42 20:00") == "OK departs=2/20:00:00"
+    expect ask("ALLOW 1").starts_with("ERR over_limit ")
+    expect ask("SHORT") == "OK 1\n42 departs=2/20:00:00 charge=20 target=100 short_kwh=320"
+    expect ask("ADVANCE 0s") == "OK time=1/20:00:00"
+    expect ask("ADVANCE 24h") == "OK time=2/20:00:00"
+    expect ask("STATUS") == "OK 0"
+  })
+}
+
+// Returns the real time in milliseconds, and the depot's in seconds since the start of day 1.
+fn read_clocks() -> (Int, Int) {
+  real = checkpoint().at
+  time = ask("SITE").strip_prefix("OK time=1/").map(rest => copy rest[..8]) else panic("it's day 1")
+  parts = time.split(':').map(part => part.to_int() else panic("it's a number"))
+  (real, parts[0] * 3_600 + parts[1] * 60 + parts[2])
+}
+
+test "the clock keeps time to within a step, at the slowest speed and at the fastest" {
+  (speed, span) = each((1, 5m), (7, 5m), (3_600, 2s))
+  with_server_at_speed(speed, () => {
+    given(["SITE"])
+    (real_before, depot_before) = read_clocks()
+    wait(span)
+    (real, depot_time) = read_clocks()
+    expect ((depot_time - depot_before) * 1_000 - (real - real_before) * speed).abs() <= 10_000
   })
 }
