@@ -49,5 +49,6 @@ SPEC.md is a short brief. These are the choices that its owner is most likely to
   that falls further behind sees a gap in their numbers.
 - Within a step, a bus's `passed` comes before any module is `switched` onto it, and its `left`
   comes after the last is switched off it. A bus that arrives at its target has no `ready` event.
-- A caller that's silent for ten minutes is disconnected, unless it's watching.
+- A caller that's silent for ten minutes is disconnected, unless it's watching and hasn't begun a
+  line. So is one that reads nothing for a minute while the server waits to send it more.
 - Other callers can act while an ADVANCE is under way, and two at once add up.

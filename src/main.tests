@@ -468,6 +468,32 @@ test "a watcher can start from an earlier event, stay silent for long, and still
   })
 }
 
+// Makes `count` events, of which the nth sets the allowance to n modulo 500.
+fn change_allowance(count: Int) {
+  requests = List.filled_by(count, i => "ALLOW {(i + 1) % 500}")
+  expect ask(requests.join("\n")).lines().size == count
+}
+
+test "a watcher that catches up on many events gets each of them once" {
+  with_options(["--cabinets=1"], () => {
+    change_allowance(450)
+    expect send("watcher", "WATCH 1").lines()[1..].join("\n")
+      == List.filled_by(450, i => "EVENT {i + 1} 1/20:00:00 allowance kw={i + 1}").join("\n")
+  })
+}
+
+test "a watcher that stops reading holds nobody up, and is disconnected after a minute" {
+  with_options(["--cabinets=1"], () => {
+    expect send("watcher", "WATCH") == "OK"
+    change_allowance(2_500)
+    pause = each(55s, 65s)
+    wait(pause)
+    reply = write_bytes("watcher", "", 1s)
+    expect reply.is_closed() == (pause > 1m)
+    expect reply.bytes().ends_with("EVENT 2500 1/20:00:00 allowance kw=0\n") == (pause < 1m)
+  })
+}
+
 test "when callers act at once, each watcher gets every event once, in the same order" {
   with_server(() => {
     for watcher in ["one", "two"] { expect send(watcher, "WATCH") == "OK" }

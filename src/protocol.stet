@@ -101,3 +101,6 @@ fn parse_steps(word: Str) -> Int {
 fn parse_number(word: Str) -> Int { word.parse_digits(10) else fail Rejection.bad }
 
 fn parse_name(word: Str) -> Name { Name.of(word) else fail Rejection.bad }
+
+expect parse("PLUG 42 A1 20")
+  == parse("PLUG 42 A1 20 battery=400 max=150 target=100 volts=650 insulation=1000")

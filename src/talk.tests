@@ -1,5 +1,6 @@
 // Plays generated nights through the protocol, and compares each reply and event with a plain
 // model.
+import tasks
 import ./layout { Layout }
 import ./ledger { Ledger, Parked, Switch }
 import ./state { Shared }
@@ -185,4 +186,15 @@ test "all night, the replies and events are those of a plain model, and SHORT co
     expect predicted == model.left_short
     compare_events(model)
   }
+}
+
+const one_cable = Layout { cabinets: 1, cables: 1, modules: 1, module_kw: 60, site_kw: 60 }
+
+test "the latest 100,000 events are kept" with Shared = state.new(Depot(one_cable, 0)) {
+  for count in 1..=100_001 { change_depot(depot => depot.set_allowance(count % 2)) }
+  expect read_journal(journal => journal.page(1, 1)).text.starts_with("EVENT 2 ")
+}
+
+test "an ADVANCE that's cut short doesn't say OK" with Shared = state.new(Depot(one_cable, 0)) {
+  expect tasks.cancel_when(() => ask("ADVANCE 24h"), () => {}) == "ERR interrupted"
 }
