@@ -40,6 +40,14 @@ pub proof fn sound_wiring_passes(wiring: Wiring) {
 }
 
 pub fn next_stage(stage: Stage, wiring: Wiring) -> Stage {
+  // No connection is stuck in its checks, and no verdict is taken back.
+  claim match stage {
+    :locking => result is :handshake
+    :handshake => result is :insulation_test | :failed_voltage
+    :insulation_test => result is :passed | :failed_insulation
+    :passed | :failed_voltage | :failed_insulation => result == stage
+  }
+
   match stage {
     :locking => :handshake
     :handshake => if has_usable_voltage(wiring) { :insulation_test } else { :failed_voltage }
