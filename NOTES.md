@@ -19,11 +19,13 @@ SPEC.md is a short brief. These are the choices that its owner is most likely to
 
 ## Rules that must always hold
 1. A module feeds at most one bus, and is never switched while current flows through it.
-2. The site never draws more than its allowance, even in the moment after that's lowered.
+2. The site never draws more than its allowance, even in the moment after that's lowered. No
+   module gives more than its rating.
 3. When buses compete for a module, the one with the least time to spare gets it.
 4. No module is connected to a bus that hasn't passed its checks, and no bus drives off with a
    module connected.
-5. A battery is never given more than it accepts, or charged past its target.
+5. A battery is never given more than it accepts, or charged past its target. It gains just what
+   its modules give.
 6. If nobody changes anything, the buses that are said to leave short are exactly those that do.
 
 ## Other rules

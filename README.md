@@ -76,18 +76,51 @@ The kinds of event are `plugged`, `passed`, `failed_voltage`, `failed_insulation
 `switched`, `progress`, `ready`, `left` and `allowance`.
 
 ## What's proved
-- The site never draws more than its allowance, after any command or step of the clock.
+These hold for every shape of depot, after any commands and steps of the clock.
+
+**Power**
+- The site never draws more than its allowance, and no module gives more than its rating.
+- The allowance begins at the site's limit. Only ALLOW changes it, and then to the number on its line.
+- After each step and each ALLOW, a bus only has less power than it and its connected modules could
+  take if the whole allowance is in use, and none of it by a bus with more time to spare.
+
+**Modules**
 - A module's switch only moves if it carried no current before that step and carries none after it.
   A module has one switch position, so it can't feed two buses.
-- Whenever a cabinet deals out its modules, a bus gets fewer than it asked for only if every module
-  went to a bus with no more time to spare, and never gets more. Current only flows to the bus that
-  a module was last dealt to. Working out what each bus asks for, its time to spare, and when to
-  deal again is only tested.
-- A module is never on an empty cable, or on a bus that hasn't passed its checks. What the checks
-  pass and fail is only tested.
-- A battery is never given more than it accepts, or charged past its target. The curve of what it
-  accepts is only tested.
+- In each deal, a bus gets fewer modules than it needs only if every module went to a bus with no
+  more time to spare, and it never gets more. The needs and spare times are those of the buses that
+  are on the cables at that moment. Every deal comes to an end.
+- A cabinet deals at the next step if a departure has changed, if a bus needs a different number of
+  modules, or if five minutes are up, and at no other time. Between deals, a bus that has become the
+  most urgent does wait (see NOTES.md).
+- A module goes to the bus that it was dealt to at the first step that finds it without current, and
+  feeds no other.
 
-The rest is only tested: that buses do get charged, that the allowance goes to the most urgent first
-and isn't wasted, that SHORT matches what then happens, and the protocol. The tests play generated
-nights in a small depot, and a whole day in the largest one, with 312 buses, on the built server.
+**Buses**
+- A bus passes its checks, after three steps, exactly if it has 200 to 1,000 V and 100 Ω for each
+  volt. A module is never on an empty cable, or on a bus that hasn't passed.
+- At each step a battery gains just what its modules gave, and nothing else changes its charge. It's
+  never given more than the curve in NOTES.md allows, or charged past its target.
+- A bus's time to spare is exactly what would be left if it charged, step by step, with its cabinet
+  to itself.
+- No step gives current to a bus that's due out. It leaves at the first step that finds it due and
+  without current, and never sooner.
+- The depot accepts a bus with a new name on any free cable, a departure for any bus that isn't
+  leaving yet, and any allowance up to the limit.
+
+The proofs are about the depot's own state. Apart from ALLOW's number, they stop short of the
+protocol: they don't show that a line is read rightly, that the options reach the depot, or that a
+reply or an event says what the depot holds. Nor do they show that a request can't panic. Indexes
+and arithmetic that aren't proved are checked at run time, and a change that panics is dropped whole.
+
+## What's only tested
+- That SHORT names just the buses that then leave short, with what they're short of.
+- Who wins a tie, and that no module moves without need.
+- The replies, the refusals and the events. Generated nights compare them with a plain model,
+  src/ledger.tests, which takes only the positions of the switches from the server.
+- The options, the pace of the clock, the timeouts, and callers who act at once, on a simulated
+  network.
+- A whole day in the largest depot, with 312 buses, on the built server.
+
+Turning a caller away when the server is full, and a SHORT that's cut off by a shutdown, are neither
+proved nor tested.
