@@ -110,8 +110,10 @@ These hold for every shape of depot, after any commands and steps of the clock.
 
 The proofs are about the depot's own state. Apart from ALLOW's number, they stop short of the
 protocol: they don't show that a line is read rightly, that the options reach the depot, or that a
-reply or an event says what the depot holds. Nor do they show that a request can't panic. Indexes
-and arithmetic that aren't proved are checked at run time, and a change that panics is dropped whole.
+reply or an event says what the depot holds. The rules about a change cover the depot's methods, and
+wouldn't see new code that replaced the whole depot. Nor is it proved that a request can't panic.
+Indexes and arithmetic that aren't proved are checked at run time, and a change that panics is
+dropped whole.
 
 ## What's only tested
 - That SHORT names just the buses that then leave short, with what they're short of.
