@@ -353,6 +353,19 @@ test "two buses with the same time to spare lose little of it to switching" {
   })
 }
 
+test "a bus that runs out of time between deals takes a module from one that can wait" {
+  with_options(["--modules=1"], () => {
+    // `long` wins the first deal by ten seconds. `quick` needs one minute, and leaves in five.
+    given(["PLUG long A1 0 battery=100 max=60 target=56", "DEPART long 21:00"])
+    given(["PLUG quick A2 0 battery=100 max=60 target=1", "DEPART quick 20:05", "ADVANCE 40s"])
+    expect [state_of("long"), state_of("quick")] == ["charging", "waiting"]
+    expect ask("SHORT") == "OK 0"
+
+    given(["ADVANCE 250s"])
+    expect [state_of("long"), state_of("quick")] == ["waiting", "charging"]
+  })
+}
+
 test "a lower allowance shows which buses will leave short, and by how much" {
   with_server(() => {
     given(["PLUG 42 A1 10 target=60", "DEPART 42 22:00", "PLUG 7 B1 50", "DEPART 7 08:00"])
