@@ -156,6 +156,26 @@ pub spec fn has_renewed_deal(before: Cabinet, after: Cabinet, now: Time) -> Bool
   }
 }
 
+// A handover takes twenty seconds, so this bus will leave short if it waits any longer for one.
+spec fn cannot_wait(cabinet: Cabinet, cable: Int, now: Time) -> Bool {
+  cabinet.buses.get(cable) is some(some(bus))
+    and spare_of(bus, now, cabinet.layout.modules * cabinet.layout.module_kw) <= 20
+}
+
+// However old the deal is, a bus that can't wait only lacks a module if all of them are for buses
+// that can't wait either.
+pub spec fn serves_those_who_cannot_wait(cabinet: Cabinet, now: Time) -> Bool {
+  every cable, slot in cabinet.buses {
+    if cannot_wait(cabinet, cable, now)
+        and cabinet.deal.plan.count(owner => owner == cable)
+          < modules_needed(slot, cabinet.layout, now) {
+      every owner in cabinet.deal.plan {
+        owner is some(winner) and cannot_wait(cabinet, winner, now)
+      }
+    }
+  }
+}
+
 // The deal stands, except that it's outdated if a bus's departure has changed.
 pub spec fn keeps_deal(before: Cabinet, after: Cabinet) -> Bool {
   has_new_departure = any cable, slot in before.buses {
@@ -275,6 +295,7 @@ pub fn Cabinet.step(edit self, now: Time) -> List<Bus> {
   claim total_kw(@modules) == 0 and has_begun_step(old self, self)
   claim has_charged_buses(old self, self, now)
   claim has_renewed_deal(old self, self, now) and has_followed_deal(old self, self)
+  claim serves_those_who_cannot_wait(self, now)
 
   step_buses(edit @buses, @modules)
   @deal.renew(collect_bids(@buses, @layout, now), @modules, now)

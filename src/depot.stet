@@ -182,6 +182,7 @@ pub fn Depot.step(edit self) -> ignorable List<Bus> {
   claim @now == old @now + 10
   claim serves_only_needs(@cabinets, @now)
   claim serves_most_urgent(@cabinets, @allowance, @layout.modules * @layout.module_kw, @now)
+  claim every each in @cabinets { cabinet.serves_those_who_cannot_wait(each, @now) }
   claim every index, each in @cabinets {
     cabinet.has_charged_buses((old @cabinets)[index], each, @now)
       and cabinet.has_renewed_deal((old @cabinets)[index], each, @now)

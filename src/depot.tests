@@ -136,7 +136,7 @@ fn check_power(site: Depot) {
 }
 
 // Once a cabinet has finished switching, a bus only lacks a module if all of them are needed by
-// buses that it hadn't overtaken five minutes ago.
+// buses that it hadn't overtaken five minutes ago. If it can't wait, then nor can they.
 fn check_modules(site: Depot) {
   module_kw = site.layout.module_kw
   for index, cabinet in site.cabinets {
@@ -147,6 +147,9 @@ fn check_modules(site: Depot) {
       if bus.modules * module_kw >= bus.wants_kw { continue }
       expect buses.sum(other => other.modules) == site.layout.modules
       expect buses.all(other => other.modules == 0 or other.spare <= bus.spare + 300)
+      if bus.spare <= 20 {
+        expect buses.all(other => other.modules == 0 or other.spare <= 20)
+      }
     }
   }
 }
