@@ -5,9 +5,12 @@ SPEC.md is a short brief. These are the choices that its owner is most likely to
 
 1. **How often do buses compete?** A waiting bus loses spare time and a charging one doesn't, so two
    close rivals would trade a module at every step, and it would spend most of the night being
-   switched. So a cabinet deals out its modules whenever a bus's needs or departure change, and
-   otherwise every five minutes. The least time to spare wins each deal outright, but a bus that
-   overtakes another between deals waits for the next one.
+   switched. So a cabinet deals out its modules whenever a bus's needs or departure change, or it's
+   down to the twenty seconds that a handover takes, and otherwise every five minutes. The least
+   time to spare wins each deal outright, but a bus that overtakes another between deals waits for
+   the next one if it has the time. Close rivals still lose up to twenty seconds in every five
+   minutes to switching, which can leave both short when one after the other would have filled them.
+   Dealing less often would lose less, and be further from the brief.
 2. **Should a bus that can't make it still come first?** By the brief it does, as it has the least
    time to spare. That can make a second bus leave short which could have been filled. Giving the
    first a later departure, or plugging it in with a lower target, is left to the caller.
@@ -21,7 +24,8 @@ SPEC.md is a short brief. These are the choices that its owner is most likely to
 1. A module feeds at most one bus, and is never switched while current flows through it.
 2. The site never draws more than its allowance, even in the moment after that's lowered. No
    module gives more than its rating.
-3. When buses compete for a module, the one with the least time to spare gets it.
+3. When buses compete for a module, the one with the least time to spare gets it. Even between
+   deals, a bus that can't wait (it has twenty seconds to spare, or less) never loses to one that can.
 4. No module is connected to a bus that hasn't passed its checks, and no bus drives off with a
    module connected.
 5. A battery is never given more than it accepts, or charged past its target. It gains just what

@@ -90,9 +90,11 @@ These hold for every shape of depot, after any commands and steps of the clock.
 - In each deal, a bus gets fewer modules than it needs only if every module went to a bus with no
   more time to spare, and it never gets more. The needs and spare times are those of the buses that
   are on the cables at that moment. Every deal comes to an end.
+- After each step, a bus with twenty seconds to spare or less has been dealt all the modules that it
+  needs, unless they've all gone to buses that also have twenty seconds or less.
 - A cabinet deals at the next step if a departure has changed, if a bus needs a different number of
-  modules, or if five minutes are up, and at no other time. Between deals, a bus that has become the
-  most urgent does wait (see NOTES.md).
+  modules, if one that needs any has crossed that twenty-second mark, or if five minutes are up, and
+  at no other time. Between deals, a bus that has become the most urgent does wait (see NOTES.md).
 - A module goes to the bus that it was dealt to at the first step that finds it without current, and
   feeds no other.
 

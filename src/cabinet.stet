@@ -12,6 +12,9 @@ import ./times { Time }
 // step, their module would do little but switch between them.
 const deal_interval = 5 * times.minute
 
+// A module that's in use has to stop and then switch before it can feed another bus.
+const handover_time = 2 * times.step
+
 // How and when the modules were last dealt out. A new departure makes it outdated.
 type Deal { bids: List<Bid>, plan: Plan, held_at: Time, is_outdated: Bool = false }
   claim dealing.is_within_bids(@plan, @bids) and dealing.favors_least_spare(@plan, @bids)
@@ -141,10 +144,13 @@ spec fn are_true_bids(bids: [Bid], buses: [Bus?], layout: Layout, now: Time) -> 
 }
 
 // A step brings a new deal if a departure or a bus's needs have changed, or five minutes are up.
-// Otherwise the old deal stands.
+// Otherwise the old deal stands. A bus's needs are how many modules it wants, and whether it can
+// wait for them.
 pub spec fn has_renewed_deal(before: Cabinet, after: Cabinet, now: Time) -> Bool {
   has_new_needs = any cable, slot in after.buses {
-    before.deal.bids.get(cable)?.modules != modules_needed(slot, after.layout, now)
+    needed = modules_needed(slot, after.layout, now)
+    bid = before.deal.bids[cable]
+    bid.modules != needed or (needed > 0 and (bid.spare <= 20) != cannot_wait(after, cable, now))
   }
 
   if before.deal.is_outdated or has_new_needs or now - before.deal.held_at >= 300 {
@@ -156,7 +162,7 @@ pub spec fn has_renewed_deal(before: Cabinet, after: Cabinet, now: Time) -> Bool
   }
 }
 
-// A handover takes twenty seconds, so this bus will leave short if it waits any longer for one.
+// This bus has no more time to spare than the twenty seconds that a handover takes.
 spec fn cannot_wait(cabinet: Cabinet, cable: Int, now: Time) -> Bool {
   cabinet.buses.get(cable) is some(some(bus))
     and spare_of(bus, now, cabinet.layout.modules * cabinet.layout.module_kw) <= 20
@@ -352,19 +358,25 @@ fn bid_of(slot: Bus?, layout: Layout, now: Time) -> Bid {
   }
 }
 
+// A bus that's about to run out of time mustn't be left to wait for the next deal.
+fn has_same_needs(bid: Bid, earlier: Bid) -> Bool {
+  bid.modules == earlier.modules
+    and (bid.modules == 0 or (bid.spare <= handover_time) == (earlier.spare <= handover_time))
+}
+
 fn Deal.renew(edit self, take bids: List<Bid>, modules: [PowerModule], now: Time) {
   proved require bids.size == @bids.size and modules.size == @plan.size
   claim @bids.size == bids.size and @plan.size == modules.size
-  claim every cable, bid in @bids { bid.modules == bids[cable].modules }
-  spec has_new_needs = any cable, bid in old bids { bid.modules != (old @bids)[cable].modules }
+  claim every cable, bid in @bids { has_same_needs(bids[cable], bid) }
+  spec has_new_needs = any cable, bid in old bids { not has_same_needs(bid, (old @bids)[cable]) }
   claim if old @is_outdated or has_new_needs or now - old @held_at >= 300 {
     @bids == old bids and @held_at == now and not @is_outdated
   } else {
     self == old self
   }
 
-  has_same_needs = every cable, bid in bids { bid.modules == @bids[cable].modules }
-  if has_same_needs and not @is_outdated and now < @held_at + deal_interval { return }
+  is_unchanged = every cable, bid in bids { has_same_needs(bid, @bids[cable]) }
+  if is_unchanged and not @is_outdated and now < @held_at + deal_interval { return }
 
   plan = dealing.deal(modules.map(each => each.cable), bids)
   self = Deal { bids, plan, held_at: now }

@@ -343,8 +343,9 @@ test "a bus that's unplugged while it's charging stays until its modules are off
 
 test "two buses with the same time to spare lose little of it to switching" {
   with_server(() => {
+    departure = each("10:00", "02:30")  // With the second, they both run out of time on the way.
     for (name, cable) in [("a", "A1"), ("b", "A2")] {
-      given(["PLUG {name} {cable} 0 battery=1000 max=240", "DEPART {name} 10:00"])
+      given(["PLUG {name} {cable} 0 battery=1000 max=240", "DEPART {name} {departure}"])
     }
 
     // With no switching at all, 240 kW for four hours would be 48 percent each.
