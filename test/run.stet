@@ -78,6 +78,17 @@ fn play_day(port: net.Port) {
   if forecasts.any(forecast => forecast != short) { panic("a forecast was wrong") }
 }
 
+// A reply mustn't wait for slow requests that were sent behind it. These would take seconds in all.
+fn check_prompt_replies(port: net.Port) {
+  var onlooker = Caller(port)
+  _ = onlooker.ask("PLUG slow A1 0")
+  _ = onlooker.ask("DEPART slow 20:00")
+  for slow in ["SHORT\n", "ADVANCE 24h\n"] {
+    _ = Caller(port).ask("ALLOW 0\n{slow.repeat(200)}ALLOW 1")
+    if not onlooker.ask("SITE").contains(" allowance=0 ") { panic("a reply waited for {slow}") }
+  }
+}
+
 fn main() {
   program = Env.get("PROGRAM") else panic("PROGRAM isn't set")
   port = settings.port("PORT") else panic("PORT isn't set")
@@ -94,6 +105,7 @@ fn main() {
   if Exec.stream(server, :output)?.next() is none { panic("the server didn't start") }
 
   play_day(port)
+  check_prompt_replies(port)
 
   // On Windows, :term is a kill.
   stopped = exec.stop(server, :term, 10s)
