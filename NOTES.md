@@ -57,4 +57,6 @@ SPEC.md is a short brief. These are the choices that its owner is most likely to
   comes after the last is switched off it. A bus that arrives at its target has no `ready` event.
 - A caller that's silent for ten minutes is disconnected, unless it's watching and hasn't begun a
   line. So is one that reads nothing for a minute while the server waits to send it more.
+- A caller may send many requests at once, and no reply waits for a later SHORT or ADVANCE. If it
+  closes the connection without reading the replies, the requests that haven't run may be dropped.
 - Other callers can act while an ADVANCE is under way, and two at once add up.

@@ -25,7 +25,13 @@ pub fn handle_connection(edit connection: listener.Connection) {
   var next_event: Int? = none  // Once the caller is watching, this is the first that it hasn't had.
   loop {
     line = next_line(edit connection, edit next_event)
-    reply = respond(protocol.parse(line), edit next_event) catch reason {
+    reply = {
+      request = protocol.parse(line)
+
+      // Replies to requests that arrive together are held back, but mustn't wait for a slow one.
+      if request is :short | :advance(_) { connection.flush() }
+      respond(request, edit next_event)
+    } catch Rejection(reason) {
       connection.send(refusal(reason))
 
       // The caller may be speaking another protocol, so its later lines mustn't run as commands.
