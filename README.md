@@ -109,6 +109,8 @@ These hold for every shape of depot, after any commands and steps of the clock.
   without current, and never sooner.
 - The depot accepts a bus with a new name on any free cable, a departure for any bus that isn't
   leaving yet, and any allowance up to the limit.
+- An arrival or a departure time changes nothing on any other cable, and no module until the next
+  step. A new allowance changes no bus and moves no switch.
 
 The proofs are about the depot's own state. Apart from ALLOW's number, they stop short of the
 protocol: they don't show that a line is read rightly, that the options reach the depot, or that a

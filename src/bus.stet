@@ -25,6 +25,7 @@ pub type Bus {
 
 pub fn Bus.new(take name: Name, battery: Battery, wiring: Wiring) -> Bus {
   claim result.stage is :locking and result.wiring == wiring
+  claim result.name == old name and result.battery == battery and result.departure is none
 
   Bus { name, battery, wiring }
 }

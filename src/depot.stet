@@ -39,6 +39,13 @@ pub type Depot {
     }
   }
 
+  // Only a step moves a switch or ends its rest, and an arrival or a departure time leaves the
+  // power as it is until then.
+  claim every method except [step] { has_same_switches(old @cabinets, @cabinets) }
+  claim every method except [step, set_allowance] {
+    every index, each in @cabinets { each.modules == (old @cabinets)[index].modules }
+  }
+
 pub fn Depot.new(layout: Layout, now: Time) -> Depot {
   claim result.layout == layout and result.allowance == layout.site_kw
 
@@ -90,6 +97,15 @@ pub fn Depot.find(self, name: Str) -> Place? {
   @occupied_places().first_where(place => @bus_at(place).name == name)
 }
 
+// Every other cable has just what it had: the same bus with the same departure, or none.
+spec fn changes_only(place: Place?, before: [Cabinet], after: [Cabinet]) -> Bool {
+  every index, each in after {
+    every cable, slot in each.buses {
+      place == Place { cabinet: index, cable } or slot == before[index].buses[cable]
+    }
+  }
+}
+
 pub fn Depot.plug(edit self, place: Place, take bus: Bus) {
   // A bus with a new name can have any free cable.
   claim succeeds
@@ -98,6 +114,7 @@ pub fn Depot.plug(edit self, place: Place, take bus: Bus) {
       and not has_bus(old @cabinets, place)
       and (old self).find(old bus.name) is none)
   claim if succeeds { @cabinets[place.cabinet].buses[place.cable] == old bus }
+  claim changes_only(if succeeds { place } else { none }, old @cabinets, @cabinets)
 
   if place.cabinet >= @cabinets.size { fail Rejection.no_cable }
   if @find(bus.name) is not none { fail Rejection.duplicate }
@@ -117,6 +134,8 @@ pub fn Depot.set_departure(edit self, name: Str, time: Time) {
       }
     }
   }
+
+  claim changes_only(if succeeds { (old self).find(name) } else { none }, old @cabinets, @cabinets)
 
   place = @find(name) else fail Rejection.no_bus
   @cabinets[place.cabinet].set_departure(place.cable, time, @now)
@@ -166,6 +185,7 @@ spec fn serves_only_needs(cabinets: [Cabinet], now: Time) -> Bool {
 pub fn Depot.set_allowance(edit self, allowance: Kw) {
   claim succeeds == (allowance <= @layout.site_kw)
   claim if succeeds { @allowance == allowance } else { self == old self }
+  claim changes_only(none, old @cabinets, @cabinets)
   claim if succeeds { serves_only_needs(@cabinets, @now) }
   claim if succeeds {
     serves_most_urgent(@cabinets, allowance, @layout.modules * @layout.module_kw, @now)
