@@ -126,7 +126,6 @@ dropped whole.
   src/ledger.tests, which takes only the positions of the switches from the server.
 - The options, the pace of the clock, the timeouts, and callers who act at once, on a simulated
   network.
-- A whole day in the largest depot, with 312 buses, on the built server.
-
-Turning a caller away when the server is full, and a SHORT that's cut off by a shutdown, are neither
-proved nor tested.
+- Turning a caller away when the server is full, and a SHORT or an ADVANCE that's interrupted.
+- A whole day in the largest depot, with 312 buses, on the built server, and that no reply waits for
+  a slow request behind it.

@@ -181,6 +181,37 @@ test "when callers want the same cable at once, only one gets it" {
   })
 }
 
+// Like main, but with room for just two callers.
+fn small_server() -> u8 {
+  layout = Layout { cabinets: 1, cables: 1, modules: 1, module_kw: 60, site_kw: 60 }
+  with Shared = state.new(Depot(layout, 0)) {
+    _ = listener.serve(
+      "127.0.0.1",
+      8090,
+      listener.Options { ..talk.options, max_connections: 2 },
+      _ => {},
+      connection => talk.handle_connection(edit connection),
+      talk.send_goodbye,
+    )
+  }
+
+  0
+}
+
+test "a full server turns a new caller away, and takes it once another has gone" {
+  scenarios.run(small_server, () => {
+    for watcher in ["one", "two"] { expect send(watcher, "WATCH") == "OK" }
+    reply = write_bytes("third", "ALLOW 5\n", 10s)
+    expect reply.bytes() == "ERR full the server has too many callers\n"
+    expect reply.is_closed()
+    expect send("one", "SITE").contains(" allowance=60 ")
+
+    scenarios.close("two")
+    wait(1s)
+    expect send("again", "ALLOW 5") == "OK draw=0"
+  })
+}
+
 test "a shutdown doesn't wait for an idle caller, or for the clock" {
   with_server_at_speed(each(0, 1), () => {
     given(["STATUS"])

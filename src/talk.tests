@@ -198,3 +198,11 @@ test "the latest 100,000 events are kept" with Shared = state.new(Depot(one_cabl
 test "an ADVANCE that's cut short doesn't say OK" with Shared = state.new(Depot(one_cable, 0)) {
   expect tasks.cancel_when(() => ask("ADVANCE 24h"), () => {}) == "ERR interrupted"
 }
+
+test "a SHORT that's cut short doesn't say that all is well"
+    with Shared = state.new(Depot(one_cable, 0)) {
+  expect ask("PLUG 42 A1 0 battery=2000") == "OK"
+  expect ask("DEPART 42 00:00") == "OK departs=2/00:00:00"
+  expect tasks.cancel_when(() => ask("SHORT"), () => {}) == "ERR interrupted"
+  expect list("SHORT").size == 1
+}
