@@ -19,6 +19,10 @@ SPEC.md is a short brief. These are the choices that its owner is most likely to
    the allowance that's on the command line.
 5. **Who may call?** Anyone who can reach the address may do anything, and that includes raising the
    allowance again.
+6. **Should time to spare allow for the allowance and the checks?** Here it doesn't. Under ALLOW 60,
+   a bus that takes 240 kW and needs 60 kWh in 70 minutes shows 55 minutes to spare, though it has
+   under ten. A bus that has failed its checks shows a time too. SHORT is right about both. Counting
+   the allowance would change which bus comes first.
 
 ## Rules that must always hold
 1. A module feeds at most one bus, and is never switched while current flows through it.
@@ -39,9 +43,10 @@ SPEC.md is a short brief. These are the choices that its owner is most likely to
   100 Ω for each volt. A bus that fails keeps its cable until it leaves, and can then be plugged in
   again.
 - A battery accepts all of its `max` below 70%, three quarters below 80%, half below 90%, and then a
-  quarter. Nothing is lost as heat.
+  quarter, each rounded up to a whole kW. It goes by the charge at the start of a step. Nothing is
+  lost as heat.
 - A bus asks for enough whole modules to cover what it accepts, even if it uses little of the last.
-- Time to spare ignores the allowance and the other buses. SHORT takes both into account.
+- Time to spare ignores the allowance, the checks and the other buses. SHORT takes them into account.
 - A bus with no departure comes after all that have one, and is never listed as short.
 - In a tie for a module, the bus that has it keeps it, and a free one goes to the lower cable.
 - A module in use rests for one step before its switch moves, and for one after.
@@ -59,4 +64,5 @@ SPEC.md is a short brief. These are the choices that its owner is most likely to
   line. So is one that reads nothing for a minute while the server waits to send it more.
 - A caller may send many requests at once, and no reply waits for a later SHORT or ADVANCE. If it
   closes the connection without reading the replies, the requests that haven't run may be dropped.
-- Other callers can act while an ADVANCE is under way, and two at once add up.
+- Other callers can act while an ADVANCE is under way, and two at once add up. A watcher gets the
+  events of its own ADVANCE after the reply.

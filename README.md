@@ -66,11 +66,12 @@ A bus's name has up to 32 letters, digits and dashes, and doesn't begin with a d
 | `max` | The most that it accepts, in kW | 150 | 1 to 2,000 |
 | `target` | The percentage that it needs to leave with | 100 | 0 to 100 |
 | `volts` | Its voltage, which the handshake checks | 650 | 1 to 10,000 |
-| `insulation` | What the insulation test will measure, in kΩ | 1,000 | 0 or more |
+| `insulation` | What the insulation test will measure, in kΩ | 1,000 | 0 to 2^56 |
 
 A bus begins with the states `locking`, `handshake` and `insulation_test`. It then either stays in
 `failed_voltage` or `failed_insulation`, or is `waiting`, `charging` or `ready`, until it's `leaving`.
 Its `spare` is how long it could wait and still reach its target, with its cabinet to itself.
+That takes no account of the allowance or of its checks, so ask SHORT whether it will make it.
 
 The kinds of event are `plugged`, `passed`, `failed_voltage`, `failed_insulation`, `scheduled`,
 `switched`, `progress`, `ready`, `left` and `allowance`.
@@ -116,8 +117,9 @@ The proofs are about the depot's own state. Apart from ALLOW's number, they stop
 protocol: they don't show that a line is read rightly, that the options reach the depot, or that a
 reply or an event says what the depot holds. The rules about a change cover the depot's methods, and
 wouldn't see new code that replaced the whole depot. Nor is it proved that a request can't panic.
-Indexes and arithmetic that aren't proved are checked at run time, and a change that panics is
-dropped whole.
+Indexes and arithmetic that aren't proved are checked at run time. A panic in a request drops that
+change whole and ends its connection, but one in a step of the running clock ends the server, and
+the depot is lost.
 
 ## What's only tested
 - That SHORT names just the buses that then leave short, with what they're short of.
