@@ -9,7 +9,7 @@ SPEC.md is a short brief. These are the choices that its owner is most likely to
    down to the twenty seconds that a handover takes, and otherwise every five minutes. The least
    time to spare wins each deal outright, but a bus that overtakes another between deals waits for
    the next one if it has the time. Close rivals still lose up to twenty seconds in every five
-   minutes to switching, which can leave both short when one after the other would have filled them.
+   minutes to switching, which can leave one short when one after the other would have filled both.
    Dealing less often would lose less, and be further from the brief.
 2. **Should a bus that can't make it still come first?** By the brief it does, as it has the least
    time to spare. That can make a second bus leave short which could have been filled. Giving the
