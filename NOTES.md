@@ -1,28 +1,7 @@
 # Notes
 
 ## Open questions
-SPEC.md is a short brief. These are the choices that its owner is most likely to want changed.
-
-1. **How often do buses compete?** A waiting bus loses spare time and a charging one doesn't, so two
-   close rivals would trade a module at every step, and it would spend most of the night being
-   switched. So a cabinet deals out its modules whenever a bus's needs or departure change, or it's
-   down to the twenty seconds that a handover takes, and otherwise every five minutes. The least
-   time to spare wins each deal outright, but a bus that overtakes another between deals waits for
-   the next one if it has the time. Close rivals still lose up to twenty seconds in every five
-   minutes to switching, which can leave one short when one after the other would have filled both.
-   Dealing less often would lose less, and be further from the brief.
-2. **Should a bus that can't make it still come first?** By the brief it does, as it has the least
-   time to spare. That can make a second bus leave short which could have been filled. Giving the
-   first a later departure, or plugging it in with a lower target, is left to the caller.
-3. **Does a bus leave by itself?** Here it does, at its departure time, full or not.
-4. **Should the depot outlive the process?** Here it doesn't. A restart gives an empty depot, with
-   the allowance that's on the command line.
-5. **Who may call?** Anyone who can reach the address may do anything, and that includes raising the
-   allowance again.
-6. **Should time to spare allow for the allowance and the checks?** Here it doesn't. Under ALLOW 60,
-   a bus that takes 240 kW and needs 60 kWh in 70 minutes shows 55 minutes to spare, though it has
-   under ten. A bus that has failed its checks shows a time too. SHORT is right about both. Counting
-   the allowance would change which bus comes first.
+None. The owner has decided the six that were here, and they're the first of the other rules.
 
 ## Rules that must always hold
 1. A module feeds at most one bus, and is never switched while current flows through it.
@@ -34,11 +13,44 @@ SPEC.md is a short brief. These are the choices that its owner is most likely to
    module connected.
 5. A battery is never given more than it accepts, or charged past its target. It gains just what
    its modules give.
-6. If nobody changes anything, the buses that are said to leave short are exactly those that do.
+6. If nobody changes anything, the buses that are said to leave short are exactly those that do,
+   caps included.
+7. While a cap holds, the site never draws more than it, from its first moment to its last, whatever
+   is sent other than removing or replacing it.
+8. When no cap holds, the allowance is ALLOW's latest number, or the site's limit before any.
 
 ## Other rules
-- The depot moves in steps of ten seconds. Apart from ALLOW, a command first affects the modules at
-  the next step.
+### Decided by the owner
+- A cabinet deals out its modules whenever a bus's needs or departure change, or it's down to the
+  twenty seconds that a handover takes, and otherwise every five minutes. A bus that overtakes
+  another between deals waits for the next one if it has the time. Close rivals lose up to twenty
+  seconds in every five minutes to switching, even if that leaves one short.
+- A bus that can't make it still comes first, even if a second bus then leaves short.
+- A bus leaves by itself at its departure time, full or not.
+- The depot and its caps are kept only in memory. A restart gives an empty depot with no caps, and
+  the allowance that's on the command line.
+- Anyone who can reach the address may do anything, such as raise the allowance or remove a cap.
+- Time to spare ignores the allowance, the caps, the checks and the other buses, so even a bus that
+  has failed its checks shows one. SHORT takes them all into account.
+
+### Caps
+- The allowance is the lowest of ALLOW's number and every cap that holds. Only ALLOW changes that
+  number, and it's accepted during a cap.
+- A cap ends when the clock next shows its second time, so the current minute means tomorrow. It
+  begins the last time before that when the clock shows its first, or at once if that isn't in the
+  future. It holds at its beginning, and no longer at its end.
+- A cap that has ended is gone. A daily one is booked again a day later, for the full hours typed.
+- CAP with a name in use replaces that cap, with no uncapped moment between. There can be 100 caps.
+- TRY adds its cap to all that are booked, even to 100, and replaces none of them.
+- A CAP or a TRY is refused for `args`, `bad`, `over_limit` or `too_many`, in that order. Over
+  1,000,000 kW is `over_limit` too, though ALLOW calls it `bad`. A number too long for 64 bits is
+  `bad`, as it is everywhere.
+- Watchers get an `allowance` event when the one in force changes, and only then.
+
+### The rest
+- The depot moves in steps of ten seconds. A command first affects the modules at the next step,
+  unless it's ALLOW, or a CAP or an UNCAP that changes the allowance. When the clock begins or ends
+  a cap, the draw follows in that very step.
 - Each of the three checks takes a step. The handshake needs 200 to 1,000 V, and the insulation test
   100 Ω for each volt. A bus that fails keeps its cable until it leaves, and can then be plugged in
   again.
@@ -46,7 +58,6 @@ SPEC.md is a short brief. These are the choices that its owner is most likely to
   quarter, each rounded up to a whole kW. It goes by the charge at the start of a step. Nothing is
   lost as heat.
 - A bus asks for enough whole modules to cover what it accepts, even if it uses little of the last.
-- Time to spare ignores the allowance, the checks and the other buses. SHORT takes them into account.
 - A bus with no departure comes after all that have one, and is never listed as short.
 - In a tie for a module, the bus that has it keeps it, and a free one goes to the lower cable.
 - A module in use rests for one step before its switch moves, and for one after.
@@ -62,7 +73,7 @@ SPEC.md is a short brief. These are the choices that its owner is most likely to
   comes after the last is switched off it. A bus that arrives at its target has no `ready` event.
 - A caller that's silent for ten minutes is disconnected, unless it's watching and hasn't begun a
   line. So is one that reads nothing for a minute while the server waits to send it more.
-- A caller may send many requests at once, and no reply waits for a later SHORT or ADVANCE. If it
-  closes the connection without reading the replies, the requests that haven't run may be dropped.
+- A caller may send many requests at once, and no reply waits for a later SHORT, TRY or ADVANCE. If
+  it closes the connection without reading the replies, requests that haven't run may be dropped.
 - Other callers can act while an ADVANCE is under way, and two at once add up. A watcher gets the
   events of its own ADVANCE after the reply.
