@@ -1,21 +1,26 @@
 // The whole site. Nothing here waits or uses a port.
 import ./battery { Kw }
-import ./bus { Bus, need_of, spare_of }
+import ./bus { Bus, Name, need_of, spare_of }
 import ./cabinet { Cabinet, could_take_more, kw_on, total_kw }
+import ./caps { Cap, Caps, Terms }
 import ./layout { Layout, Place }
 import ./rejection { Rejection }
 import ./times { Time }
+
+const max_caps = 100
 
 pub type Depot {
   pub readonly layout: Layout,
   pub readonly cabinets: List<Cabinet>,
   pub readonly now: Time,
-  pub readonly allowance: Kw,
+  pub readonly allowance: Kw,  // The one in force.
+  pub readonly uncapped: Kw,   // The allowance while no cap holds, which is what ALLOW sets.
+  pub readonly caps: Caps = Caps(),
 }
   claim @cabinets.size == @layout.cabinets and every each in @cabinets { each.layout == @layout }
 
   // The site never draws more than it's allowed, or than its grid connection can carry.
-  claim @cabinets.sum(each => total_kw(each.modules)) <= @allowance <= @layout.site_kw
+  claim @cabinets.sum(each => total_kw(each.modules)) <= @allowance <= @uncapped <= @layout.site_kw
 
   // No cabinet goes by a deal that's five minutes old.
   claim every each in @cabinets { cabinet.has_recent_deal(each, @now) }
@@ -27,8 +32,12 @@ pub type Depot {
     }
   }
 
-  // Nothing but a caller's request changes the allowance, and nothing changes the limit.
-  claim every method except [set_allowance] { @allowance == old @allowance }
+  // Nothing but a caller's request changes the uncapped allowance, and nothing changes the limit.
+  claim every method except [set_allowance] { @uncapped == old @uncapped }
+  claim every method except [step, set_allowance, book_cap, remove_cap, replace_caps] {
+    @allowance == old @allowance
+  }
+
   claim every method { @layout == old @layout }
 
   // Between steps, no time passes, no bus leaves, no battery changes and no deal is held.
@@ -39,11 +48,13 @@ pub type Depot {
     }
   }
 
-  // Only a step moves a switch or ends its rest, and an arrival or a departure time leaves the
-  // power as it is until then.
+  // Only a step moves a switch or ends its rest, and an arrival, a departure time or a cap that
+  // doesn't change the allowance leaves the power as it is until then.
   claim every method except [step] { has_same_switches(old @cabinets, @cabinets) }
   claim every method except [step, set_allowance] {
-    every index, each in @cabinets { each.modules == (old @cabinets)[index].modules }
+    if @allowance == old @allowance {
+      every index, each in @cabinets { each.modules == (old @cabinets)[index].modules }
+    }
   }
 
 pub fn Depot.new(layout: Layout, now: Time) -> Depot {
@@ -54,6 +65,7 @@ pub fn Depot.new(layout: Layout, now: Time) -> Depot {
     cabinets: List.filled(layout.cabinets, Cabinet(layout)),
     now,
     allowance: layout.site_kw,
+    uncapped: layout.site_kw,
   }
 }
 
@@ -181,17 +193,49 @@ spec fn serves_only_needs(cabinets: [Cabinet], now: Time) -> Bool {
   }
 }
 
-// The draw follows at once, and doesn't wait for the next step.
+// It can't lift a cap. The draw follows at once, and doesn't wait for the next step.
 pub fn Depot.set_allowance(edit self, allowance: Kw) {
   claim succeeds == (allowance <= @layout.site_kw)
-  claim if succeeds { @allowance == allowance } else { self == old self }
+  claim if succeeds { @uncapped == allowance } else { self == old self }
   claim changes_only(none, old @cabinets, @cabinets)
   claim if succeeds { serves_only_needs(@cabinets, @now) }
   claim if succeeds {
-    serves_most_urgent(@cabinets, allowance, @layout.modules * @layout.module_kw, @now)
+    serves_most_urgent(@cabinets, @allowance, @layout.modules * @layout.module_kw, @now)
   }
 
   if allowance > @layout.site_kw { fail Rejection.over_limit }
+  for edit cabinet in @cabinets { cabinet.turn_off() }
+  @uncapped = allowance
+  @allowance = caps.allowance(@caps, @uncapped, @now)
+  share_allowance(edit @cabinets, @allowance, @layout.cabinet_kw(), @now)
+}
+
+// This replaces any cap of the same name.
+pub fn Depot.book_cap(edit self, name: Name, terms: Terms) {
+  booked = @caps_with(name, terms)
+  if booked.size > max_caps { fail Rejection.too_many }
+  @replace_caps(booked)
+}
+
+pub fn Depot.remove_cap(edit self, name: Name) {
+  var rest = copy @caps
+  if rest.swap_remove(name) is none { fail Rejection.no_cap }
+  @replace_caps(rest)
+}
+
+fn Depot.caps_with(self, name: Str, terms: Terms) -> Caps {
+  if terms.kw > @layout.site_kw { fail Rejection.over_limit }
+  var booked = copy @caps
+  booked[name] = Cap(terms, @now)
+  booked
+}
+
+// If this changes the allowance, the draw follows at once.
+fn Depot.replace_caps(edit self, take booked: Caps) {
+  @caps = booked
+  allowance = caps.allowance(@caps, @uncapped, @now)
+  if allowance == @allowance { return }
+
   for edit cabinet in @cabinets { cabinet.turn_off() }
   @allowance = allowance
   share_allowance(edit @cabinets, @allowance, @layout.cabinet_kw(), @now)
@@ -210,6 +254,9 @@ pub fn Depot.step(edit self) -> ignorable List<Bus> {
   }
 
   @now += times.step
+  caps.expire(edit @caps, @now)
+  @allowance = caps.allowance(@caps, @uncapped, @now)
+
   var departed = List<Bus>()
   for edit cabinet in @cabinets { departed.append(cabinet.step(@now)) }
   prove every index, each in @cabinets { cabinet.has_begun_step((old @cabinets)[index], each) }

@@ -8,6 +8,8 @@ const small = Layout { cabinets: 2, cables: 3, modules: 3, module_kw: 50, site_k
 type Spot = Int where 0 <= it < 6
 type Minutes = Int where 1 <= it <= 60
 type Steps = Int where 1 <= it <= 60
+type Offset = Int where -5 <= it <= 60
+type CapName = grid | peak | late
 type Allowance = Int where 0 <= it <= 250
 
 type FewCabinets = Int where 1 <= it <= 3
@@ -37,6 +39,8 @@ type Action =
   | depart(Spot, Minutes)
   | unplug(Spot)
   | allow(Allowance)
+  | cap(CapName, from: Offset, length: Minutes, Allowance, is_daily: Bool)
+  | uncap(CapName)
   | wait(Steps)
 
 type Actions = List<Action> where it.size <= 24
@@ -73,7 +77,31 @@ fn act(edit site: Depot, action: Action) {
       site.set_allowance(kw)
       check_power(site)
     }
+    :cap(name, from, length, kw, is_daily) => change_caps(
+      edit site,
+      each => each.book_cap(name.name, Terms {
+        begins: minutes_on(each, from),
+        ends: minutes_on(each, from + length),
+        kw,
+        is_daily,
+      }),
+    )
+    :uncap(name) => change_caps(edit site, each => each.remove_cap(name.name))
     :wait(steps) => for _ in 0..steps { _ = checked_step(edit site) }
+  }
+}
+
+fn minutes_on(site: Depot, minutes: Int) -> Int {
+  (site.now / 60 + minutes).floor_mod(24 * 60) * 60
+}
+
+fn change_caps(edit site: Depot, change: fn(edit Depot) fails Rejection) {
+  before = site
+  change(edit site)
+  if site.allowance == before.allowance {
+    expect site.cabinets == before.cabinets
+  } else {
+    check_power(site)
   }
 }
 
@@ -114,6 +142,7 @@ fn look(site: Depot) -> List<Seen> { site.occupied_places().map(place => look_at
 fn check_safety(site: Depot) {
   modules = site.cabinets.flat_map(cabinet => cabinet.modules)
   expect modules.sum(each => each.kw) <= site.allowance
+  expect site.caps.all((_, cap) => site.now < cap.from or site.allowance <= cap.terms.kw)
   expect modules.all(each => each.kw <= site.layout.module_kw)
   expect modules.all(each => each.kw == 0 or not each.is_switching)
   for cabinet in site.cabinets {
@@ -220,4 +249,53 @@ test "a departure that's refused leaves the depot as it was" {
   before = site
   expect site.set_departure("0", 600) fails :leaving
   expect site == before
+}
+
+fn cap_from(first_minute: Int, second_minute: Int, kw: Kw) -> Terms {
+  Terms { begins: 60 * first_minute, ends: 60 * second_minute, kw, is_daily: false }
+}
+
+test "the draw follows a cap in the step that begins it, and in the one that ends it" {
+  var site = Depot(small, 0), draws = List<Int>()
+  plug_in(edit site, 0, Arrival { model: :fast, charge: 0, stay: none }, 100, false)
+  site.book_cap("grid", cap_from(1, 2, 20))
+  for _ in 0..12 {
+    site.step()
+    draws.push(site.draw())
+  }
+
+  expect draws == [0, 0, 0, 150, 150, 20, 20, 20, 20, 20, 20, 150]
+  expect site.caps.is_empty()
+}
+
+test "a cap that leaves the allowance as it is doesn't pass power to a bus that's now more urgent" {
+  var site = Depot(small, 0)
+  plug_in(edit site, 0, Arrival { model: :fast, charge: 0, stay: 50 }, 100, false)
+  plug_in(edit site, 3, Arrival { model: :fast, charge: 0, stay: 60 }, 100, false)
+  site.set_allowance(100)
+  for _ in 0..6 { site.step() }
+  site.set_departure("3", 600)
+
+  site.book_cap("loose", cap_from(0, 30, 100))
+  site.book_cap("later", cap_from(20, 30, 0))
+  site.remove_cap("loose")
+  expect look(site).map(bus => bus.kw) == [100, 0]
+
+  site.book_cap("tight", cap_from(0, 30, 99))
+  expect look(site).map(bus => bus.kw) == [0, 99]
+}
+
+test "with 100 caps, one can be replaced, but a new one has to wait until another has gone" {
+  var site = Depot(small, 0)
+  for number in 1..=100 { site.book_cap("{number}", cap_from(0, number, 200)) }
+
+  before = site
+  expect site.book_cap("new", cap_from(0, 5, 0)) fails :too_many
+  expect site.book_cap("new", cap_from(0, 5, 251)) fails :over_limit
+  expect site == before
+
+  site.book_cap("100", cap_from(0, 5, 250))
+  for _ in 0..6 { site.step() }
+  site.book_cap("new", cap_from(0, 5, 0))
+  expect site.caps.size == 100 and site.allowance == 0
 }

@@ -9,5 +9,7 @@ pub table Rejection | explanation: Str {
   no_bus            | "no bus of that name is plugged in"
   leaving           | "the bus is already leaving"
   over_limit        | "that's more than the site's grid connection can carry"
+  too_many          | "there's no room for another cap"
+  no_cap            | "no cap of that name is booked"
   interrupted       | "the server stopped before it had finished"
 }
