@@ -18,19 +18,26 @@ pub data Parked {
 
 pub data Switch { bus: Text = "-", is_moving: Bool = false }
 
+// A cap, whose times of day are as they were typed.
+pub data Booking { name: Text, first: Text, second: Text, kw: Int, is_daily: Bool }
+
+data Booked { booking: Booking, from: Int, until: Int, full_from: Int }
+
 pub data Ledger {
   layout: Layout,
   now: Int,
   allowance: Int,
+  allowed: Int,  // ALLOW's latest number.
   switches: List<Switch>,
   buses: List<Parked> = [],  // They're in the order of their cables.
+  caps: List<Booked> = [],
   events: List<Text> = [],
   left_short: List<Text> = [],  // Each is worded as SHORT words it.
 }
 
 pub fn Ledger.new(layout: Layout, now: Int) -> Ledger {
   switches = List.filled(layout.cabinets * layout.modules, Switch {})
-  Ledger { layout, now, allowance: layout.site_kw, switches }
+  Ledger { layout, now, allowance: layout.site_kw, allowed: layout.site_kw, switches }
 }
 
 pub fn energy(kwh: Int, percent: Int) -> Int { (kwh * 360 * percent).ceil_div(100) }
@@ -107,10 +114,55 @@ pub fn Ledger.depart(edit self, name: Str, time: Int) -> Text {
 
 pub fn Ledger.allow(edit self, kw: Int) -> Text {
   if kw > @layout.site_kw { return "ERR over_limit" }
-  if kw != @allowance { @note("allowance kw={kw}") }
-  @allowance = kw
+  @allowed = kw
+  _ = @update_allowance()
   @share_allowance()
   "OK draw={@buses.sum(bus => bus.kw)}"
+}
+
+pub fn Ledger.cap(edit self, booking: Booking) -> Text {
+  if booking.first == booking.second { return "ERR bad" }
+  if booking.kw > @layout.site_kw { return "ERR over_limit" }
+  others = @caps.filter(cap => cap.booking.name != booking.name)
+  if others.size == 100 { return "ERR too_many" }
+
+  // It watches the clock go forward to the second time, and then back to the first.
+  var until = (@now / 60 + 1) * 60
+  while hours_and_minutes(until) != booking.second { until += 60 }
+  var full_from = until
+  while hours_and_minutes(full_from + 86_400) != booking.first { full_from -= 60 }
+
+  from = if full_from > @now { full_from } else { @now }
+  @caps = others + [Booked { booking, from, until, full_from }]
+  if @update_allowance() { @share_allowance() }
+  "OK from={clock(from)} until={clock(until)} draw={@buses.sum(bus => bus.kw)}"
+}
+
+pub fn Ledger.uncap(edit self, name: Str) -> Text {
+  @caps.remove(@caps.find_where(cap => cap.booking.name == name) else return "ERR no_cap")
+  if @update_allowance() { @share_allowance() }
+  "OK draw={@buses.sum(bus => bus.kw)}"
+}
+
+fn Ledger.end_caps(edit self) {
+  for cap in replace(edit @caps, []) {
+    if cap.until != @now {
+      @caps.push(cap)
+    } else if cap.booking.is_daily {
+      from = cap.full_from + 86_400
+      @caps.push(Booked { ..cap, from, until: cap.until + 86_400, full_from: from })
+    }
+  }
+}
+
+// Returns whether it changed.
+fn Ledger.update_allowance(edit self) -> Bool {
+  limits = @caps.filter(cap => cap.from <= @now).map(cap => cap.booking.kw) + [@allowed]
+  lowest = limits.sorted()[0]
+  if lowest == @allowance { return false }
+  @note("allowance kw={lowest}")
+  @allowance = lowest
+  true
 }
 
 fn Ledger.share_allowance(edit self) {
@@ -139,6 +191,8 @@ pub fn Ledger.step(edit self, switches: [Switch]) -> Text {
   }
 
   @switches = copy switches
+  @end_caps()
+  _ = @update_allowance()
   @share_allowance()
   "OK time={clock(@now)}"
 }
@@ -180,5 +234,15 @@ fn Ledger.state(self, bus: Parked) -> Str {
 
 pub fn Ledger.site(self) -> Text {
   power = "draw={@buses.sum(bus => bus.kw)} allowance={@allowance} limit={@layout.site_kw}"
-  "OK time={clock(@now)} {power} buses={@buses.size}"
+  reply = "OK time={clock(@now)} {power} buses={@buses.size}"
+  if @allowance == @allowed { reply } else { "{reply} uncapped={@allowed}" }
+}
+
+pub fn Ledger.cap_lines(self) -> List<Text> {
+  @caps.sorted_by(cap => cap.booking.name[..]).sorted_by(cap => cap.from).map(cap => {
+    state = if cap.from > @now { "booked" } else { "active" }
+    period = "from={clock(cap.from)} until={clock(cap.until)}"
+    line = "{cap.booking.name} {state} {period} kw={cap.booking.kw}"
+    if cap.booking.is_daily { "{line} daily" } else { line }
+  })
 }

@@ -25,7 +25,7 @@ data Options is cli.Cli {
   speed: Speed = 60,  // depot seconds per real second, or 0 to move only by ADVANCE
 }
 
-// The allowance has no other way to change than a caller's request.
+// The uncapped allowance has no other way to change than a caller's request.
 claim never uses Depot.set_allowance except [talk.respond]
 
 // The exit code is 2 for a bad option, and 1 for any other failure.

@@ -1,6 +1,7 @@
 // Parses a line into a request. README.md lists the commands.
 import ./battery { Battery, CapacityKwh, Kw, Percent, RatingKw }
 import ./bus { Bus, Name }
+import ./caps { Terms }
 import ./checks { Volts, Wiring }
 import ./layout { Place }
 import ./rejection { Rejection }
@@ -11,6 +12,9 @@ pub type Request =
   | depart(Name, TimeOfDay)
   | unplug(Name)
   | allow(Kw)
+  | cap(Name, Terms)
+  | uncap(Name)
+  | caps
   | status(Name?)
   | short
   | modules
@@ -27,10 +31,13 @@ pub fn parse(line: [u8]) -> Request {
   match words[..] {
     ["PLUG", name, place, charge, ..] =>
       :plug(layout.parse_place(place) else fail Rejection.bad, parse_bus(name, charge, words[4..]))
-    ["DEPART", name, time] =>
-      :depart(parse_name(name), times.parse_time_of_day(time) else fail Rejection.bad)
+    ["DEPART", name, time] => :depart(parse_name(name), parse_time(time))
     ["UNPLUG", name] => :unplug(parse_name(name))
     ["ALLOW", kw] => :allow(Kw.of(parse_number(kw)) else fail Rejection.bad)
+    ["CAP", name, begins, ends, kw] | ["CAP", name, begins, ends, kw, "daily"] =>
+      :cap(parse_name(name), parse_terms(begins, ends, kw, is_daily: words.size == 6))
+    ["UNCAP", name] => :uncap(parse_name(name))
+    ["CAPS"] => :caps
     ["STATUS"] => :status(none)
     ["STATUS", name] => :status(parse_name(name))
     ["SHORT"] => :short
@@ -46,7 +53,7 @@ pub fn parse(line: [u8]) -> Request {
 
 fn is_command(word: Str) -> Bool {
   word is "PLUG" | "DEPART" | "UNPLUG" | "ALLOW" | "STATUS" | "SHORT" | "MODULES" | "SITE" | "WATCH"
-    | "ADVANCE"
+    | "ADVANCE" | "CAP" | "UNCAP" | "CAPS"
 }
 
 // What PLUG can say about a bus, as in `target=90`. The defaults are those of a usual city bus.
@@ -87,6 +94,14 @@ fn parse_bus(name: Str, charge: Str, words: [Str]) -> Bus {
   Bus(parse_name(name), battery, wiring)
 }
 
+fn parse_terms(first: Str, second: Str, kw: Str, is_daily: Bool) -> Terms {
+  (begins, ends) = (parse_time(first), parse_time(second))
+  if begins == ends { fail Rejection.bad }
+
+  // A number that's too large for a Kw is over any site's limit.
+  Terms { begins, ends, kw: Kw.of(parse_number(kw)) else fail Rejection.over_limit, is_daily }
+}
+
 // Reads a span such as 30s, 5m or 2h, which has to be a whole number of steps, and a day at most.
 fn parse_steps(word: Str) -> Int {
   for (suffix, unit) in [("s", 1), ("m", times.minute), ("h", times.hour)] {
@@ -99,6 +114,8 @@ fn parse_steps(word: Str) -> Int {
 }
 
 fn parse_number(word: Str) -> Int { word.parse_digits(10) else fail Rejection.bad }
+
+fn parse_time(word: Str) -> TimeOfDay { times.parse_time_of_day(word) else fail Rejection.bad }
 
 fn parse_name(word: Str) -> Name { Name.of(word) else fail Rejection.bad }
 

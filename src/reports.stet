@@ -2,6 +2,7 @@
 import ./battery { Battery }
 import ./bus { Bus, Name }
 import ./cabinet { power_on }
+import ./caps { Cap }
 import ./depot { Depot }
 import ./layout { Place }
 import ./power_module { PowerModule }
@@ -82,7 +83,23 @@ fn module_activity(power_module: PowerModule) -> Str {
   if power_module.cable is none { "open" } else { "connected" }
 }
 
+pub fn caps(depot: Depot) -> Text {
+  ordered = depot.caps.entry_list().sorted_by(entry => (entry.value.from, entry.key[..]))
+  listing(ordered.map(entry => cap_line(entry.key, entry.value, depot.now)))
+}
+
+fn cap_line(name: Str, cap: Cap, now: Time) -> Text {
+  state = if cap.holds(now) { "active" } else { "booked" }
+  repeat = if cap.terms.is_daily { " daily" } else { "" }
+  "{name} {state} {period_fields(cap)} kw={cap.terms.kw}{repeat}"
+}
+
+pub fn period_fields(cap: Cap) -> Text {
+  "from={times.label(cap.from)} until={times.label(cap.until)}"
+}
+
 pub fn site(depot: Depot) -> Text {
   power = "draw={depot.draw()} allowance={depot.allowance} limit={depot.layout.site_kw}"
-  "OK time={times.label(depot.now)} {power} buses={depot.occupied_places().size}"
+  uncapped = if depot.allowance < depot.uncapped { " uncapped={depot.uncapped}" } else { "" }
+  "OK time={times.label(depot.now)} {power} buses={depot.occupied_places().size}{uncapped}"
 }

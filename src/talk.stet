@@ -81,7 +81,7 @@ fn send_events(edit connection: listener.Connection, from: Int) -> Int {
 fn refusal(reason: Rejection) -> Text { "ERR {reason.name} {reason.explanation}\n" }
 
 fn respond(request: Request, edit next_event: Int?) -> Text {
-  // The allowance is only set by ALLOW, and to the number that was asked for.
+  // The uncapped allowance is only set by ALLOW, and to the number that was asked for.
   claim before Depot.set_allowance(_, kw) { request == :allow(kw) }
   claim if succeeds and request is :allow(_) { Depot.set_allowance returned _ }
 
@@ -103,6 +103,15 @@ fn respond(request: Request, edit next_event: Int?) -> Text {
       depot.set_allowance(kw)
       "OK draw={depot.draw()}"
     })
+    :cap(name, terms) => change_depot(depot => {
+      depot.book_cap(name, terms)
+      "OK {reports.period_fields(depot.caps[name])} draw={depot.draw()}"
+    })
+    :uncap(name) => change_depot(depot => {
+      depot.remove_cap(name)
+      "OK draw={depot.draw()}"
+    })
+    :caps => read_depot(depot => reports.caps(depot))
     :status(name) => read_depot(depot => reports.status(depot, name))
     :short => {
       // A large depot's forecast takes a while, so it runs on another thread.

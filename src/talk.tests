@@ -2,7 +2,7 @@
 // model.
 import tasks
 import ./layout { Layout }
-import ./ledger { Ledger, Parked, Switch }
+import ./ledger { Booking, Ledger, Parked, Switch }
 import ./state { Shared }
 
 const start = 86_400 - 300  // So most nights run past midnight.
@@ -12,6 +12,7 @@ type Spot = Int where 0 <= it < 6
 type BusName = ann | bo | cy | di | ed
 type Charge = Int where 0 <= it <= 100
 type Minutes = Int where 1 <= it <= 12
+type Offset = Int where -3 <= it <= 8  // Minutes from now.
 type Steps = Int where 1 <= it <= 30
 type Power = Int where 0 <= it <= 300
 
@@ -27,13 +28,18 @@ table Model | kwh: Int | kw: Int | volts: Int | kohm: Int {
 data Shape { cabinets: Few, cables: Few, modules: Few, has_large_modules: Bool }
 data Arrival { model: Model, charge: Charge, stay: Minutes? }
 
+data Cut { first: Offset, second: Offset, kw: Power, is_daily: Bool }
+
 type Action =
   | plug(BusName, Spot, Arrival, target: Charge)
   | depart(BusName, Minutes)
   | unplug(BusName)
   | allow(Power)
+  | cap(BusName, Cut)  // Caps have the names of buses, which mustn't matter.
+  | uncap(BusName)
   | wait(Steps)
 
+type Cuts = List<Cut> where it.size <= 3
 type Actions = List<Action> where it.size <= 12
 
 // Returns the reply, or just the first two words of a refusal.
@@ -62,6 +68,11 @@ fn act(edit model: Ledger, action: Action) {
     :depart(name, minutes) => depart(edit model, name, minutes)
     :unplug(name) => expect ask("UNPLUG {name.name}") == model.depart(name.name, model.now)
     :allow(kw) => expect ask("ALLOW {kw}") == model.allow(kw)
+    :cap(name, cut) => {
+      booking = booking_of(name.name, cut, model.now)
+      expect ask("CAP {name.name} {terms_of(booking)}") == model.cap(booking)
+    }
+    :uncap(name) => expect ask("UNCAP {name.name}") == model.uncap(name.name)
     :wait(steps) => for _ in 0..steps { step(edit model) }
   }
 
@@ -92,6 +103,20 @@ fn depart(edit model: Ledger, name: BusName, minutes: Minutes) {
   expect ask("DEPART {name.name} {ledger.hours_and_minutes(time)}") == model.depart(name.name, time)
 }
 
+fn booking_of(name: Str, cut: Cut, now: Int) -> Booking {
+  Booking {
+    name,
+    first: ledger.hours_and_minutes(now + 60 * cut.first),
+    second: ledger.hours_and_minutes(now + 60 * cut.second),
+    kw: cut.kw,
+    is_daily: cut.is_daily,
+  }
+}
+
+fn terms_of(booking: Booking) -> Text {
+  "{booking.first} {booking.second} {booking.kw}{if booking.is_daily { " daily" } else { "" }}"
+}
+
 fn step(edit model: Ledger) {
   before = list("MODULES")
   reply = ask("ADVANCE 10s")
@@ -112,6 +137,7 @@ fn step(edit model: Ledger) {
 
 fn compare(model: Ledger) {
   expect ask("SITE") == model.site()
+  expect list("CAPS") == model.cap_lines()
   expect list("STATUS") == model.buses.map(bus => model.status_line(bus))
 
   modules = list("MODULES")
@@ -167,6 +193,7 @@ fn check_story(events: [Text]) {
 test "all night, the replies and events are those of a plain model, and SHORT comes true" (
   shape: Shape,
   arrivals: [Arrival; 4],
+  cuts: Cuts,
   actions: Actions,
 ) {
   Shape { cabinets, cables, modules, has_large_modules } = shape
@@ -178,6 +205,7 @@ test "all night, the replies and events are those of a plain model, and SHORT co
       act(edit model, :plug(BusName.all[spot], spot, arrival, 100))
     }
 
+    for index, cut in cuts { act(edit model, :cap(BusName.all[index], cut)) }
     for action in actions { act(edit model, action) }
 
     predicted = list("SHORT")
