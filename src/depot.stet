@@ -8,6 +8,7 @@ import ./rejection { Rejection }
 import ./times { Time }
 
 const max_caps = 100
+const trial_name = ""  // No caller's cap can have this name, so a trial replaces none.
 
 pub type Depot {
   pub readonly layout: Layout,
@@ -221,6 +222,13 @@ pub fn Depot.remove_cap(edit self, name: Name) {
   var rest = copy @caps
   if rest.swap_remove(name) is none { fail Rejection.no_cap }
   @replace_caps(rest)
+}
+
+// Returns the depot as it would be with one more cap, however many it has.
+pub fn Depot.with_trial_cap(self, terms: Terms) -> Depot {
+  var trial = copy self
+  trial.replace_caps(@caps_with(trial_name, terms))
+  trial
 }
 
 fn Depot.caps_with(self, name: Str, terms: Terms) -> Caps {

@@ -688,6 +688,13 @@ test "a refused cap is told the first thing that's wrong with it, and changes no
       ("UNCAP -grid", "bad"),
       ("UNCAP 42", "no_cap"),
       ("CAPS grid", "args"),
+      ("TRY 22:00 23:00", "args"),
+      ("TRY 22:00 23:00 10 weekly", "args"),
+      ("TRY grid 22:00 23:00 10", "args"),
+      ("TRY 22:00 23:00 10 daily daily", "args"),
+      ("TRY 22:00 23:60 10", "bad"),
+      ("TRY 22:00 22:00 601", "bad"),
+      ("TRY 22:00 23:00 601 daily", "over_limit"),
     ] {
       expect ask(request).starts_with("ERR {reason} ")
     }
@@ -727,5 +734,29 @@ test "a daily cap comes back every day until it's removed, even if it's only off
       "EVENT 5 2/21:01:00 allowance kw=30",
       "EVENT 6 2/22:00:00 allowance kw=600",
     ]
+  })
+}
+
+test "TRY takes in a daily cap's next turn" {
+  with_options(["--cabinets=1"], () => {
+    given(["PLUG 42 A1 0 battery=2000 max=60", "DEPART 42 20:00"])
+
+    // That's 60 kW from 21:00 until 20:00 tomorrow, or only until 10:00.
+    expect ask("TRY 10:00 21:00 0")
+      == "OK 1\n42 departs=2/20:00:00 charge=69 target=100 short_kwh=620"
+    expect ask("TRY 10:00 21:00 0 daily")
+      == "OK 1\n42 departs=2/20:00:00 charge=39 target=100 short_kwh=1220"
+  })
+}
+
+test "when there's no room for another cap, TRY still adds one to them all" {
+  with_options(["--cabinets=1"], () => {
+    given(["PLUG 42 A1 0 max=60 target=30", "DEPART 42 23:00"])
+    given([List.filled_by(100, i => "CAP {i} 20:00 21:00 {i}").join("\n")])
+    expect ask("CAP new 21:00 22:00 0").starts_with("ERR too_many ")
+    expect ask("SHORT") == "OK 0"
+    expect ask("TRY 21:00 22:00 0")
+      == "OK 1\n42 departs=1/23:00:00 charge=15 target=30 short_kwh=60"
+    expect ask("CAPS").starts_with("OK 100\n")
   })
 }

@@ -17,6 +17,7 @@ pub type Request =
   | caps
   | status(Name?)
   | short
+  | try_cap(Terms)
   | modules
   | site
   | watch(from: Int?)
@@ -41,6 +42,8 @@ pub fn parse(line: [u8]) -> Request {
     ["STATUS"] => :status(none)
     ["STATUS", name] => :status(parse_name(name))
     ["SHORT"] => :short
+    ["TRY", begins, ends, kw] | ["TRY", begins, ends, kw, "daily"] =>
+      :try_cap(parse_terms(begins, ends, kw, is_daily: words.size == 5))
     ["MODULES"] => :modules
     ["SITE"] => :site
     ["WATCH"] => :watch(none)
@@ -53,7 +56,7 @@ pub fn parse(line: [u8]) -> Request {
 
 fn is_command(word: Str) -> Bool {
   word is "PLUG" | "DEPART" | "UNPLUG" | "ALLOW" | "STATUS" | "SHORT" | "MODULES" | "SITE" | "WATCH"
-    | "ADVANCE" | "CAP" | "UNCAP" | "CAPS"
+    | "ADVANCE" | "CAP" | "UNCAP" | "CAPS" | "TRY"
 }
 
 // What PLUG can say about a bus, as in `target=90`. The defaults are those of a usual city bus.

@@ -29,7 +29,7 @@ pub fn handle_connection(edit connection: listener.Connection) {
       request = protocol.parse(line)
 
       // Replies to requests that arrive together are held back, but mustn't wait for a slow one.
-      if request is :short | :advance(_) { connection.flush() }
+      if request is :short | :try_cap(_) | :advance(_) { connection.flush() }
       respond(request, edit next_event)
     } catch Rejection(reason) {
       connection.send(refusal(reason))
@@ -113,13 +113,8 @@ fn respond(request: Request, edit next_event: Int?) -> Text {
     })
     :caps => read_depot(depot => reports.caps(depot))
     :status(name) => read_depot(depot => reports.status(depot, name))
-    :short => {
-      // A large depot's forecast takes a while, so it runs on another thread.
-      snapshot = read_depot(depot => depot)
-      reports.short(
-        cores.compute(() => forecast.short_buses(snapshot)) else fail Rejection.interrupted
-      )
-    }
+    :short => list_short_buses(read_depot(depot => depot))
+    :try_cap(terms) => list_short_buses(read_depot(depot => depot.with_trial_cap(terms)))
     :modules => read_depot(depot => reports.modules(depot))
     :site => read_depot(depot => reports.site(depot))
     :watch(from) => {
@@ -134,6 +129,11 @@ fn respond(request: Request, edit next_event: Int?) -> Text {
       "OK time={times.label(read_depot(depot => depot.now))}"
     }
   }
+}
+
+// A large depot's forecast takes a while, so it runs on another thread.
+fn list_short_buses(snapshot: Depot) -> Text {
+  reports.short(cores.compute(() => forecast.short_buses(snapshot)) else fail Rejection.interrupted)
 }
 
 pub fn send_goodbye(socket: net.Conn, reason: listener.EndReason) {

@@ -117,6 +117,17 @@ fn terms_of(booking: Booking) -> Text {
   "{booking.first} {booking.second} {booking.kw}{if booking.is_daily { " daily" } else { "" }}"
 }
 
+// TRY changes nothing, and gives what SHORT does once that cap is booked under a new name.
+fn try_and_book(edit model: Ledger, cut: Cut) {
+  booking = booking_of("new", cut, model.now)
+  tried = ask("TRY {terms_of(booking)}")
+  compare(model)
+
+  reply = ask("CAP new {terms_of(booking)}")
+  expect reply == model.cap(booking)
+  expect tried == if reply.starts_with("OK") { ask("SHORT") } else { reply }
+}
+
 fn step(edit model: Ledger) {
   before = list("MODULES")
   reply = ask("ADVANCE 10s")
@@ -195,6 +206,7 @@ test "all night, the replies and events are those of a plain model, and SHORT co
   arrivals: [Arrival; 4],
   cuts: Cuts,
   actions: Actions,
+  last_cut: Cut?,
 ) {
   Shape { cabinets, cables, modules, has_large_modules } = shape
   module_kw = if has_large_modules { 140 } else { 50 }
@@ -207,6 +219,7 @@ test "all night, the replies and events are those of a plain model, and SHORT co
 
     for index, cut in cuts { act(edit model, :cap(BusName.all[index], cut)) }
     for action in actions { act(edit model, action) }
+    if last_cut is some(cut) { try_and_book(edit model, cut) }
 
     predicted = list("SHORT")
     model.left_short.clear()
@@ -227,10 +240,11 @@ test "an ADVANCE that's cut short doesn't say OK" with Shared = state.new(Depot(
   expect tasks.cancel_when(() => ask("ADVANCE 24h"), () => {}) == "ERR interrupted"
 }
 
-test "a SHORT that's cut short doesn't say that all is well"
+test "a SHORT or a TRY that's cut short doesn't say that all is well"
     with Shared = state.new(Depot(one_cable, 0)) {
   expect ask("PLUG 42 A1 0 battery=2000") == "OK"
   expect ask("DEPART 42 00:00") == "OK departs=2/00:00:00"
-  expect tasks.cancel_when(() => ask("SHORT"), () => {}) == "ERR interrupted"
-  expect list("SHORT").size == 1
+  request = each("SHORT", "TRY 22:00 23:00 0")
+  expect tasks.cancel_when(() => ask(request), () => {}) == "ERR interrupted"
+  expect list(request).size == 1
 }
