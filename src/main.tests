@@ -760,3 +760,92 @@ test "when there's no room for another cap, TRY still adds one to them all" {
     expect ask("CAPS").starts_with("OK 100\n")
   })
 }
+
+// Sends each request, and compares its reply. A slash between spaces parts the lines of a listing.
+fn expect_replies(exchanges: [(Str, Str)]) {
+  for (request, reply) in exchanges { expect ask(request) == reply.replace(" / ", "\n") }
+}
+
+test "a night with caps that are tried, booked, replaced, called off and repeated" {
+  with_options(["--cabinets=1", "--site-kw=240"], () => {
+    // Asking first.
+    given(["PLUG 42 A1 0 battery=1000 max=120 target=60", "DEPART 42 02:00", "ADVANCE 1h"])
+    expect_replies([
+      ("SHORT", "OK 0"),
+      ("TRY 22:00 01:00 0", "OK 1 / 42 departs=2/02:00:00 charge=35 target=60 short_kwh=242"),
+      ("TRY 22:00 01:00 90", "OK 0"),
+      ("CAPS", "OK 0"),
+    ])
+
+    // Booking.
+    expect_replies([
+      ("CAP grid 22:00 01:00 60", "OK from=1/22:00:00 until=2/01:00:00 draw=120"),
+      ("SHORT", "OK 1 / 42 departs=2/02:00:00 charge=53 target=60 short_kwh=62"),
+      ("CAPS", "OK 1 / grid booked from=1/22:00:00 until=2/01:00:00 kw=60"),
+    ])
+
+    // The first moment.
+    given(["ADVANCE 3590s"])
+    expect ask("SITE") == "OK time=1/21:59:50 draw=120 allowance=240 limit=240 buses=1"
+    given(["ADVANCE 10s"])
+    expect ask("SITE") == "OK time=1/22:00:00 draw=60 allowance=60 limit=240 buses=1 uncapped=240"
+
+    // ALLOW during a cap.
+    expect_replies([
+      ("ALLOW 200", "OK draw=60"),
+      ("SITE", "OK time=1/22:00:00 draw=60 allowance=60 limit=240 buses=1 uncapped=200"),
+      ("ALLOW 40", "OK draw=40"),
+      ("SITE", "OK time=1/22:00:00 draw=40 allowance=40 limit=240 buses=1"),
+      ("ALLOW 240", "OK draw=60"),
+    ])
+
+    // A daily cap, booked late, over another.
+    peak = "peak booked from=2/21:30:00 until=2/23:00:00 kw=30 daily"
+    expect_replies([
+      ("CAP peak 21:30 23:00 30 daily", "OK from=1/22:00:00 until=1/23:00:00 draw=30"),
+      ("ADVANCE 1h", "OK time=1/23:00:00"),
+      ("SITE", "OK time=1/23:00:00 draw=60 allowance=60 limit=240 buses=1 uncapped=240"),
+      ("CAPS", "OK 2 / grid active from=1/22:00:00 until=2/01:00:00 kw=60 / {peak}"),
+    ])
+
+    // Replacing, and refusals.
+    expect_replies([
+      ("CAP grid 22:00 00:00 90", "OK from=1/23:00:00 until=2/00:00:00 draw=90"),
+      ("CAP grid 22:00 22:00 10", "ERR bad a value is malformed or out of range"),
+      (
+        "CAP grid 22:00 00:00 241",
+        "ERR over_limit that's more than the site's grid connection can carry",
+      ),
+      ("CAP grid 22:00 00:00 10 weekly", "ERR args the command has the wrong arguments"),
+      ("UNCAP nobody", "ERR no_cap no cap of that name is booked"),
+      ("SITE", "OK time=1/23:00:00 draw=90 allowance=90 limit=240 buses=1 uncapped=240"),
+    ])
+
+    // Back to back, and called off.
+    expect_replies([
+      ("CAP late 00:00 00:30 90", "OK from=2/00:00:00 until=2/00:30:00 draw=90"),
+      ("SHORT", "OK 1 / 42 departs=2/02:00:00 charge=58 target=60 short_kwh=17"),
+      ("ADVANCE 1h", "OK time=2/00:00:00"),
+      ("CAPS", "OK 2 / late active from=2/00:00:00 until=2/00:30:00 kw=90 / {peak}"),
+      ("UNCAP late", "OK draw=120"),
+      ("SHORT", "OK 1 / 42 departs=2/02:00:00 charge=59 target=60 short_kwh=2"),
+    ])
+
+    // The next evening.
+    given(["ADVANCE 1290m"])
+    expect ask("SITE") == "OK time=2/21:30:00 draw=0 allowance=30 limit=240 buses=0 uncapped=240"
+    history = send("watcher", "WATCH 1")
+    expect history.contains(" left bus=42 charge=59 target=60 short_kwh=2\n")
+    changes = history.lines().filter(line => line.contains(" allowance "))
+    expect changes.map(line => line.words().list()[2..].join(" ")) == [
+      "1/22:00:00 allowance kw=60",
+      "1/22:00:00 allowance kw=40",
+      "1/22:00:00 allowance kw=60",
+      "1/22:00:00 allowance kw=30",
+      "1/23:00:00 allowance kw=60",
+      "1/23:00:00 allowance kw=90",
+      "2/00:00:00 allowance kw=240",
+      "2/21:30:00 allowance kw=30",
+    ]
+  })
+}
