@@ -849,3 +849,39 @@ test "a night with caps that are tried, booked, replaced, called off and repeate
     ]
   })
 }
+
+test "when callers want the last room for a cap at once, only one gets it" {
+  with_options(["--cabinets=1"], () => {
+    given([List.filled_by(99, i => "CAP {i} 22:00 23:00 5").join("\n")])
+    replies =
+      simulate(only: [], () => tasks.map_index(3, i => send("c{i}", "CAP c{i} 22:00 23:00 5")))
+    expect replies.count(reply => reply.starts_with("OK ")) == 1
+    expect replies.count(reply => reply.starts_with("ERR too_many ")) == 2
+  })
+}
+
+test "a cap that's replaced as others move the clock and raise the allowance never lets go" {
+  with_options(["--cabinets=1"], () => {
+    given(["PLUG 42 A1 20", "CAP grid 20:00 20:02 25", "ADVANCE 40s"])
+    expect send("watcher", "WATCH") == "OK"
+    requests = ["ADVANCE 20s", "CAP grid 20:00 20:30 25", "ALLOW 500", "TRY 20:00 21:00 0"]
+    replies = simulate(only: [], () => tasks.map_index(4, i => send("c{i}", requests[i])))
+    expect replies[0] == "OK time=1/20:01:00"
+    expect replies[1].ends_with(" until=1/20:30:00 draw=25")
+    expect replies[2..] == ["OK draw=25", "OK 0"]
+
+    given(["ADVANCE 2m"])
+    expect ask("SITE") == "OK time=1/20:03:00 draw=25 allowance=25 limit=600 buses=1 uncapped=500"
+    expect receive("watcher").is_empty()
+  })
+}
+
+test "the running clock begins and ends a cap" {
+  with_server_at_speed(60, () => {
+    expect send("watcher", "WATCH") == "OK"
+    given(["CAP grid 20:30 20:40 5"])
+    wait(45s)
+    expect receive("watcher")
+      == ["EVENT 1 1/20:30:00 allowance kw=5", "EVENT 2 1/20:40:00 allowance kw=600"]
+  })
+}

@@ -1,4 +1,4 @@
-// Plays a whole day in the largest depot on the built server, for what a simulation can't show:
+// Plays whole days in the largest depot on the built server, for what a simulation can't show:
 // real sockets, speed and memory. The program's path is in PROGRAM, and a free port in PORT.
 import exec
 import net
@@ -60,13 +60,24 @@ fn without_time(line: Str) -> Text {
   line.words().filter(word => not word.starts_with("departs=")).join(" ")
 }
 
-fn play_day(port: net.Port) {
+// These are as many as there can be, with the longest names. They overlap, and half are daily.
+fn book_caps(edit caller: Caller) {
+  for cap in 0..100 {
+    hours = [cap, cap + 2].map(hour => "{(hour % 24).zero_pad(2)}:{(cap % 60).zero_pad(2)}")
+    repeat = if cap % 2 == 0 { " daily" } else { "" }
+    _ = caller.ask("CAP {cap.zero_pad(32)} {hours[0]} {hours[1]} {12_000 + 50 * cap}{repeat}")
+  }
+}
+
+// Each of `requests` has to foretell the day.
+fn play_day(port: net.Port, requests: [Str]) {
   var caller = Caller(port), watcher = Caller(port)
   _ = watcher.ask("WATCH")  // It reads nothing until the day is over, which mustn't hold it up.
   fill_depot(edit caller)
   _ = caller.ask("ALLOW 17000")
 
-  forecasts = tasks.map_index(4, _ => Caller(port).list("SHORT").map(line => without_time(line)))
+  forecasts =
+    tasks.map(requests, request => Caller(port).list(request).map(line => without_time(line)))
   (_, counts) = tasks.all(
     () => Caller(port).ask("ADVANCE 24h"),
     () => tasks.map_index(100, _ => Caller(port).list("MODULES").size),
@@ -83,7 +94,7 @@ fn check_prompt_replies(port: net.Port) {
   var onlooker = Caller(port)
   _ = onlooker.ask("PLUG slow A1 0")
   _ = onlooker.ask("DEPART slow 20:00")
-  for slow in ["SHORT\n", "ADVANCE 24h\n"] {
+  for slow in ["SHORT\n", "TRY 22:00 23:00 0\n", "ADVANCE 24h\n"] {
     _ = Caller(port).ask("ALLOW 0\n{slow.repeat(200)}ALLOW 1")
     if not onlooker.ask("SITE").contains(" allowance=0 ") { panic("a reply waited for {slow}") }
   }
@@ -104,7 +115,14 @@ fn main() {
     else panic("the server didn't start")
   if Exec.stream(server, :output)?.next() is none { panic("the server didn't start") }
 
-  play_day(port)
+  play_day(port, ["SHORT", "SHORT", "SHORT", "SHORT"])
+
+  // The caps that these try are above the allowance, so they make no difference.
+  var planner = Caller(port)
+  book_caps(edit planner)
+  play_day(port, ["SHORT", "SHORT", "TRY 22:00 01:00 18000", "TRY 19:00 21:00 18000 daily"])
+  if planner.list("CAPS").size != 50 { panic("the daily caps aren't the ones that are left") }
+
   check_prompt_replies(port)
 
   // On Windows, :term is a kill.
