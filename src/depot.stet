@@ -23,6 +23,20 @@ pub type Depot {
   // The site never draws more than it's allowed, or than its grid connection can carry.
   claim @cabinets.sum(each => total_kw(each.modules)) <= @allowance <= @uncapped <= @layout.site_kw
 
+  // While the clock is within a cap's hours, the site never draws more than that cap.
+  claim every _, cap in @caps {
+    if caps.is_in_hours(cap.terms, @now) {
+      @cabinets.sum(each => total_kw(each.modules)) <= @allowance <= cap.terms.kw
+    }
+  }
+
+  // Nothing else holds the allowance down, so it's the uncapped one when no cap holds.
+  claim @allowance == @uncapped or any _, cap in @caps {
+    caps.is_in_hours(cap.terms, @now) and @allowance == cap.terms.kw
+  }
+
+  claim @now >= 0 and every _, cap in @caps { caps.is_up_to_date(cap, @now) }
+
   // No cabinet goes by a deal that's five minutes old.
   claim every each in @cabinets { cabinet.has_recent_deal(each, @now) }
 
@@ -40,6 +54,9 @@ pub type Depot {
   }
 
   claim every method { @layout == old @layout }
+
+  // Only the clock and a request about a cap change the caps.
+  claim every method except [step, book_cap, remove_cap, replace_caps] { @caps == old @caps }
 
   // Between steps, no time passes, no bus leaves, no battery changes and no deal is held.
   claim every method except [step] {
@@ -59,7 +76,9 @@ pub type Depot {
   }
 
 pub fn Depot.new(layout: Layout, now: Time) -> Depot {
+  require now >= 0
   claim result.layout == layout and result.allowance == layout.site_kw
+  claim result.uncapped == layout.site_kw and result.caps.is_empty()
 
   Depot {
     layout,
@@ -211,14 +230,45 @@ pub fn Depot.set_allowance(edit self, allowance: Kw) {
   share_allowance(edit @cabinets, @allowance, @layout.cabinet_kw(), @now)
 }
 
+spec fn keeps_other_caps(name: Str, before: Caps, after: Caps) -> Bool {
+  every other: Text { other == name or after.get(other) == before.get(other) }
+}
+
+// No bus has changed. A new allowance has been shared out, and otherwise no module has changed.
+spec fn has_followed_allowance(before: Depot, after: Depot) -> Bool {
+  supply = after.layout.modules * after.layout.module_kw
+  if after.allowance == before.allowance {
+    after.cabinets == before.cabinets
+  } else {
+    after.cabinets.size == before.cabinets.size
+      and (every index, each in after.cabinets { each.buses == before.cabinets[index].buses })
+      and serves_only_needs(after.cabinets, after.now)
+      and serves_most_urgent(after.cabinets, after.allowance, supply, after.now)
+  }
+}
+
 // This replaces any cap of the same name.
 pub fn Depot.book_cap(edit self, name: Name, terms: Terms) {
+  claim succeeds
+    == (terms.kw <= @layout.site_kw and ((old @caps).has(name) or old @caps.size < 100))
+  claim if succeeds {
+    @caps.get(name) is some(cap) and cap.terms == terms and cap.from >= @now
+  } else {
+    self == old self
+  }
+
+  claim keeps_other_caps(name, old @caps, @caps) and has_followed_allowance(old self, self)
+
   booked = @caps_with(name, terms)
-  if booked.size > max_caps { fail Rejection.too_many }
+  if @caps.size >= max_caps and not @caps.has(name) { fail Rejection.too_many }
   @replace_caps(booked)
 }
 
 pub fn Depot.remove_cap(edit self, name: Name) {
+  claim succeeds == (old @caps).has(name)
+  claim if succeeds { not @caps.has(name) } else { self == old self }
+  claim keeps_other_caps(name, old @caps, @caps) and has_followed_allowance(old self, self)
+
   var rest = copy @caps
   if rest.swap_remove(name) is none { fail Rejection.no_cap }
   @replace_caps(rest)
@@ -240,6 +290,9 @@ fn Depot.caps_with(self, name: Str, terms: Terms) -> Caps {
 
 // If this changes the allowance, the draw follows at once.
 fn Depot.replace_caps(edit self, take booked: Caps) {
+  proved require every _, cap in booked { caps.is_up_to_date(cap, @now) }
+  claim identical(@caps, old booked) and has_followed_allowance(old self, self)
+
   @caps = booked
   allowance = caps.allowance(@caps, @uncapped, @now)
   if allowance == @allowance { return }
@@ -252,6 +305,7 @@ fn Depot.replace_caps(edit self, take booked: Caps) {
 // Lets ten seconds pass, and returns the buses that left.
 pub fn Depot.step(edit self) -> ignorable List<Bus> {
   claim @now == old @now + 10
+  claim caps.has_expired_on_time(old @caps, @caps, @now)
   claim serves_only_needs(@cabinets, @now)
   claim serves_most_urgent(@cabinets, @allowance, @layout.modules * @layout.module_kw, @now)
   claim every each in @cabinets { cabinet.serves_those_who_cannot_wait(each, @now) }

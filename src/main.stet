@@ -25,8 +25,10 @@ data Options is cli.Cli {
   speed: Speed = 60,  // depot seconds per real second, or 0 to move only by ADVANCE
 }
 
-// The uncapped allowance has no other way to change than a caller's request.
+// Nothing but a caller's request sets the uncapped allowance, or books or removes a cap.
 claim never uses Depot.set_allowance except [talk.respond]
+claim never uses Depot.book_cap except [talk.respond]
+claim never uses Depot.remove_cap except [talk.respond]
 
 // The exit code is 2 for a bad option, and 1 for any other failure.
 fn main() {

@@ -85,6 +85,12 @@ fn respond(request: Request, edit next_event: Int?) -> Text {
   claim before Depot.set_allowance(_, kw) { request == :allow(kw) }
   claim if succeeds and request is :allow(_) { Depot.set_allowance returned _ }
 
+  // A cap is only booked by CAP and removed by UNCAP, just as they ask.
+  claim before Depot.book_cap(_, name, terms) { request == :cap(name, terms) }
+  claim before Depot.remove_cap(_, name) { request == :uncap(name) }
+  claim if succeeds and request is :cap(_, _) { Depot.book_cap returned _ }
+  claim if succeeds and request is :uncap(_) { Depot.remove_cap returned _ }
+
   match request {
     :plug(place, bus) => {
       change_depot(depot => depot.plug(place, bus))
