@@ -1,11 +1,12 @@
 # Bus depot chargers
 A TCP server that plays the charging cabinets of a bus depot. Each cabinet switches a few whole
 power modules among its cables, and all of them share one allowance for the site. Callers plug in
-buses, set their departures and lower the allowance. The server checks each connection, moves
-modules as the batteries fill, and reports progress and which buses will leave short.
+buses, set their departures, lower the allowance and book caps on it ahead of time. The server
+checks each connection, moves modules as the batteries fill, and reports progress and which buses
+will leave short.
 
-The depot is kept in memory, and there's no sign-in, so listen only where every caller is trusted.
-NOTES.md has the open questions and the finer rules.
+The depot and its caps are kept only in memory, so a restart forgets them. There's no sign-in, so
+listen only where every caller is trusted. NOTES.md has the owner's decisions and the finer rules.
 
 ## Running it
     stet build
@@ -50,11 +51,15 @@ a command, or is over 1,024 bytes, closes the connection.
 | `PLUG bus cable percent [key=value …]` | Plugs in a bus with that charge. `B3` is the third cable of the second cabinet. |
 | `DEPART bus HH:MM` | Has the bus leave when the clock next shows that time. |
 | `UNPLUG bus` | Has the bus leave now. |
-| `ALLOW kW` | Sets the site's allowance, from 0 up to `--site-kw`. The draw follows at once. |
+| `ALLOW kW` | Sets the site's allowance, from 0 up to `--site-kw`. The draw follows at once. It can't lift a cap. |
+| `CAP name HH:MM HH:MM kW [daily]` | Books a cap from the first time until the second, in place of any of that name. |
+| `UNCAP name` | Removes a cap, begun or not, with its repeats. |
+| `CAPS` | Lists the caps, each `active` or `booked`, by when they begin and then by name. |
+| `TRY HH:MM HH:MM kW [daily]` | Gives what SHORT would if that cap were added now, and changes nothing. |
 | `STATUS [bus]` | Lists the buses, or one of them. |
 | `SHORT` | Lists the buses that will leave below their target if nothing is changed, as they'll be then. |
 | `MODULES` | Lists the modules, each `open`, `switching` or `connected`, with its bus and power. |
-| `SITE` | Gives the time, the draw, the allowance, the limit and the number of buses. |
+| `SITE` | Gives the time, the draw, the allowance in force, the limit and the number of buses. While a cap keeps the allowance below ALLOW's number, it adds that number as `uncapped`. |
 | `WATCH [n]` | Sends `EVENT n time kind …` lines between replies, from now on or from event n. |
 | `ADVANCE span` | Moves the clock on by a span such as `30s`, `5m` or `8h`: a multiple of ten seconds, up to a day. |
 
@@ -76,14 +81,51 @@ That takes no account of the allowance or of its checks, so ask SHORT whether it
 The kinds of event are `plugged`, `passed`, `failed_voltage`, `failed_insulation`, `scheduled`,
 `switched`, `progress`, `ready`, `left` and `allowance`.
 
+### Caps
+The allowance in force is the lowest of ALLOW's number and every cap that holds. SHORT takes in each
+cap's beginning, end and repeat, but `spare` ignores them. On a new server with the options above:
+
+    > PLUG 42 A1 0 battery=1000 max=120 target=60
+    OK
+    > DEPART 42 02:00
+    OK departs=2/02:00:00
+    > TRY 22:00 01:00 0
+    OK 1
+    42 departs=2/02:00:00 charge=35 target=60 short_kwh=242
+    > CAP grid 22:00 01:00 90
+    OK from=1/22:00:00 until=2/01:00:00 draw=0
+    > CAPS
+    OK 1
+    grid booked from=1/22:00:00 until=2/01:00:00 kw=90
+
+A single cap must end within a day of its booking, as it ends when the clock next shows its second
+time. If the clock is already within its hours, it begins at once: at 20:00, `CAP grid 19:00 23:00 60`
+is for tonight, and never for tomorrow. A cap is gone when it ends, unless it's `daily`, and then it
+comes back each day for its full hours.
+
+There can be 100 caps, each from 0 kW up to `--site-kw`. Their names are formed like those of buses,
+and are separate from them.
+
 ## What's proved
 These hold for every shape of depot, after any commands and steps of the clock.
 
 **Power**
 - The site never draws more than its allowance, and no module gives more than its rating.
-- The allowance begins at the site's limit. Only ALLOW changes it, and then to the number on its line.
-- After each step and each ALLOW, a bus only has less power than it and its connected modules could
-  take if the whole allowance is in use, and none of it by a bus with more time to spare.
+- The allowance is the lowest of ALLOW's number and every cap that holds. That number begins at the
+  site's limit. Only ALLOW changes it, and then to the number on its line.
+- After each step, each ALLOW and each CAP or UNCAP that changes the allowance, a bus only has less
+  power than it and its connected modules could take if the whole allowance is in use, and none of
+  it by a bus with more time to spare.
+
+**Caps**
+- The site never draws more than a booked cap while the clock is within that cap's hours, which take
+  in its first time and not its second.
+- A cap stays as it was booked until the clock next shows its second time, unless a CAP or an UNCAP
+  names it. Then it's gone, or if it's daily, booked for the same hours a day later.
+- The depot accepts any cap up to the limit, unless its name is new and there are 100 already. It
+  removes any cap that it has. A refusal changes nothing.
+- Booking or removing a cap changes no other cap and no bus, and moves no switch. If the allowance
+  stays the same, so do the modules.
 
 **Modules**
 - A module's switch only moves if it carried no current before that step and carries none after it.
@@ -122,12 +164,13 @@ change whole and ends its connection, but one in a step of the running clock end
 the depot is lost.
 
 ## What's only tested
-- That SHORT names just the buses that then leave short, with what they're short of.
+- That SHORT names just the buses that then leave short, with what they're short of, caps included.
+- That TRY gives what SHORT would with that cap, and changes nothing.
 - Who wins a tie, and that no module moves without need.
 - The replies, the refusals and the events. Generated nights compare them with a plain model,
   src/ledger.tests, which takes only the positions of the switches from the server.
 - The options, the pace of the clock, the timeouts, and callers who act at once, on a simulated
   network.
-- Turning a caller away when the server is full, and a SHORT or an ADVANCE that's interrupted.
-- A whole day in the largest depot, with 312 buses, on the built server, and that no reply waits for
-  a slow request behind it.
+- Turning a caller away when the server is full, and a SHORT, TRY or ADVANCE that's interrupted.
+- A whole day in the largest depot, with 312 buses, on the built server, with no caps and with 100,
+  and that no reply waits for a slow request behind it.
