@@ -14,24 +14,27 @@ None. The owner has decided the six that were here, and they're the first of the
 5. A battery is never given more than it accepts, or charged past its target. It gains just what
    its modules give.
 6. If nobody changes anything, the buses that are said to leave short are exactly those that do,
-   caps included.
+   caps and disabled modules included.
 7. While a cap holds, the site never draws more than it, from its first moment to its last, whatever
    is sent other than removing or replacing it.
 8. When no cap holds, the allowance is ALLOW's latest number, or the site's limit before any.
+9. A disabled module gives no power until it's enabled, whatever else is sent.
+10. Only DISABLE and ENABLE change which modules are in service, and only the one that they name.
 
 ## Other rules
 ### Decided by the owner
 - A cabinet deals out its modules whenever a bus's needs or departure change, or it's down to the
-  twenty seconds that a handover takes, and otherwise every five minutes. A bus that overtakes
-  another between deals waits for the next one if it has the time. Close rivals lose up to twenty
-  seconds in every five minutes to switching, even if that leaves one short.
+  twenty seconds that a handover takes, or a module is disabled or enabled, and otherwise every five
+  minutes. A bus that overtakes another between deals waits for the next one if it has the time.
+  Close rivals lose up to twenty seconds in every five minutes to switching, even if that leaves one
+  short.
 - A bus that can't make it still comes first, even if a second bus then leaves short.
 - A bus leaves by itself at its departure time, full or not.
-- The depot and its caps are kept only in memory. A restart gives an empty depot with no caps, and
-  the allowance that's on the command line.
+- The depot and its caps are kept only in memory. A restart gives an empty depot with no caps,
+  every module in service, and the allowance that's on the command line.
 - Anyone who can reach the address may do anything, such as raise the allowance or remove a cap.
-- Time to spare ignores the allowance, the caps, the checks and the other buses, so even a bus that
-  has failed its checks shows one. SHORT takes them all into account.
+- Time to spare ignores the allowance, the caps, the checks, the other buses and which modules are
+  disabled, so even a bus that has failed its checks shows one. SHORT takes them all into account.
 
 ### Caps
 - The allowance is the lowest of ALLOW's number and every cap that holds. Only ALLOW changes that
@@ -47,10 +50,22 @@ None. The owner has decided the six that were here, and they're the first of the
   `bad`, as it is everywhere.
 - Watchers get an `allowance` event when the one in force changes, and only then.
 
+### Modules out of service
+- DISABLE stops a module's current at once, but by rule 1 it can't open the switch as well. That
+  happens at the next step, with the usual `switched` event. Until then, a module that's on a bus is
+  listed as `switching` with that bus, and counts in its `modules`. It's `disabled` once it's on none.
+- A module that's enabled again before that step is still on its bus, and can feed it at once.
+- A DISABLE or an ENABLE shares out the allowance afresh, as ALLOW does, so the power that a module
+  gave may go to another bus. One that repeats what's so already doesn't, and brings no deal.
+- A cabinet deals among its modules in service. If it has none, its buses wait.
+- SHORT and TRY take a disabled module to stay so.
+- A DISABLE or an ENABLE is refused for `args`, `bad` or `no_module`, in that order. A module's
+  number is read like any other, so `A.m02` is `A.m2`, and one that's too long for 64 bits is `bad`.
+
 ### The rest
 - The depot moves in steps of ten seconds. A command first affects the modules at the next step,
-  unless it's ALLOW, or a CAP or an UNCAP that changes the allowance. When the clock begins or ends
-  a cap, the draw follows in that very step.
+  unless it's ALLOW, DISABLE or ENABLE, or a CAP or an UNCAP that changes the allowance. When the
+  clock begins or ends a cap, the draw follows in that very step.
 - Each of the three checks takes a step. The handshake needs 200 to 1,000 V, and the insulation test
   100 Ω for each volt. A bus that fails keeps its cable until it leaves, and can then be plugged in
   again.
