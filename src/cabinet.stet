@@ -16,8 +16,15 @@ const deal_interval = 5 * times.minute
 const handover_time = 2 * times.step
 
 // How and when the modules were last dealt out. A new departure makes it outdated.
-type Deal { bids: List<Bid>, plan: Plan, held_at: Time, is_outdated: Bool = false }
-  claim dealing.is_within_bids(@plan, @bids) and dealing.favors_least_spare(@plan, @bids)
+type Deal {
+  bids: List<Bid>,
+  in_service: List<Bool>,  // There's an item for each module.
+  plan: Plan,
+  held_at: Time,
+  is_outdated: Bool = false,
+}
+  claim dealing.is_within_bids(@plan, @bids) and dealing.is_within_service(@plan, @in_service)
+  claim dealing.favors_least_spare(@plan, @in_service, @bids)
 
 pub type Cabinet {
   pub readonly layout: Layout,
@@ -70,6 +77,7 @@ pub fn Cabinet.new(layout: Layout) -> Cabinet {
     modules: List.filled(layout.modules, PowerModule()),
     deal: Deal {
       bids: List.filled(layout.cables, no_bid),
+      in_service: List.filled(layout.modules, true),
       plan: List.filled(layout.modules, none),
       held_at: 0,
       is_outdated: true,
@@ -378,8 +386,9 @@ fn Deal.renew(edit self, take bids: List<Bid>, modules: [PowerModule], now: Time
   is_unchanged = every cable, bid in bids { has_same_needs(bid, @bids[cable]) }
   if is_unchanged and not @is_outdated and now < @held_at + deal_interval { return }
 
-  plan = dealing.deal(modules.map(each => each.cable), bids)
-  self = Deal { bids, plan, held_at: now }
+  in_service = @in_service
+  plan = dealing.deal(modules.map(each => each.cable), in_service, bids)
+  self = Deal { bids, in_service, plan, held_at: now }
 }
 
 // A cable stays locked until every module has been switched off it.

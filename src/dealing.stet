@@ -16,13 +16,20 @@ pub spec fn is_within_bids(plan: [Cable?], bids: [Bid]) -> Bool {
   }) and every cable, bid in bids { plan.count(owner => owner == cable) <= bid.modules }
 }
 
-// A bus only gets fewer modules than it asked for if every module has gone to a bus with no more
-// time to spare than it has.
-pub spec fn favors_least_spare(plan: [Cable?], bids: [Bid]) -> Bool {
-  every cable, bid in bids {
+// A module that's out of service goes to no bus.
+pub spec fn is_within_service(plan: [Cable?], in_service: [Bool]) -> Bool {
+  plan.size == in_service.size and every index, owner in plan { in_service[index] or owner is none }
+}
+
+// A bus only gets fewer modules than it asked for if every module in service has gone to a bus with
+// no more time to spare than it has.
+pub spec fn favors_least_spare(plan: [Cable?], in_service: [Bool], bids: [Bid]) -> Bool {
+  plan.size == in_service.size and every cable, bid in bids {
     if plan.count(owner => owner == cable) < bid.modules {
-      every owner in plan {
-        owner is some(winner) and winner < bids.size and bids[winner].spare <= bid.spare
+      every index, owner in plan {
+        if in_service[index] {
+          owner is some(winner) and winner < bids.size and bids[winner].spare <= bid.spare
+        }
       }
     }
   }
@@ -35,32 +42,34 @@ spec fn slack_of(owner: Cable?, bids: [Bid]) -> Int {
 
 // `connected` says where the modules are now. Moving one costs charging time, so a bus keeps what
 // it has unless it can't use it, or a bus with less time to spare can.
-pub fn deal(connected: [Cable?], bids: [Bid]) -> Plan {
+pub fn deal(connected: [Cable?], in_service: [Bool], bids: [Bid]) -> Plan {
+  require in_service.size == connected.size
   claim result.size == connected.size
-  claim is_within_bids(result, bids)
-  claim favors_least_spare(result, bids)
+  claim is_within_bids(result, bids) and is_within_service(result, in_service)
+  claim favors_least_spare(result, in_service, bids)
   claim terminates  // Every caller waits while a deal is held.
 
-  var plan = without_surplus(connected, bids)
+  var plan = without_surplus(connected, in_service, bids)
   loop {
-    invariant plan.size == connected.size and is_within_bids(plan, bids)
+    invariant is_within_bids(plan, bids) and is_within_service(plan, in_service)
     decreases plan.sum(owner => slack_of(owner, bids))
 
     needy = most_urgent_in_need(plan, bids) else return plan
-    index = easiest_to_give(plan, bids) else return plan
+    index = easiest_to_give(plan, in_service, bids) else return plan
     if plan[index] is some(holder) and bids[holder].spare <= bids[needy].spare { return plan }
     plan[index] = needy
   }
 }
 
-fn without_surplus(connected: [Cable?], bids: [Bid]) -> Plan {
-  claim result.size == connected.size and is_within_bids(result, bids)
+fn without_surplus(connected: [Cable?], in_service: [Bool], bids: [Bid]) -> Plan {
+  require in_service.size == connected.size
+  claim is_within_bids(result, bids) and is_within_service(result, in_service)
 
   var plan = Plan()
-  for owner in connected {
+  for index, owner in connected {
     is_needed =
       owner is some(cable) and cable < bids.size and share_of(plan, cable) < bids[cable].modules
-    plan.push(if is_needed { owner } else { none })
+    plan.push(if is_needed and in_service[index] { owner } else { none })
   }
 
   plan
@@ -90,7 +99,14 @@ fn most_urgent_in_need(plan: [Cable?], bids: [Bid]) -> Cable? {
   best
 }
 
-// Returns a free module, or else one whose bus has the most time to spare.
-fn easiest_to_give(plan: [Cable?], bids: [Bid]) -> Size? {
-  plan.find(none) else plan.find_max_by(owner => bids[owner else panic("none is free")].spare)
+// Of the modules in service, returns a free one, or else one whose bus has the most time to spare.
+fn easiest_to_give(plan: [Cable?], in_service: [Bool], bids: [Bid]) -> Size? {
+  var best: Size? = none, most_spare = 0
+  for index, owner in plan {
+    if not in_service[index] { continue }
+    spare = bids[owner else return index].spare
+    if best is none or spare > most_spare { (best, most_spare) = (index, spare) }
+  }
+
+  best
 }
