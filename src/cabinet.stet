@@ -15,7 +15,8 @@ const deal_interval = 5 * times.minute
 // A module that's in use has to stop and then switch before it can feed another bus.
 const handover_time = 2 * times.step
 
-// How and when the modules were last dealt out. A new departure makes it outdated.
+// How and when the modules were last dealt out. A new departure makes it outdated, and so does a
+// module's going out of service or coming back.
 type Deal {
   bids: List<Bid>,
   in_service: List<Bool>,  // There's an item for each module.
@@ -233,6 +234,11 @@ pub fn Cabinet.set_departure(edit self, cable: Cable, time: Time, now: Time) {
   if is_change { @deal.is_outdated = true }
 }
 
+pub fn Cabinet.set_service(edit self, index: Size, is_in_service: Bool) {
+  @modules[index].set_service(is_in_service)
+  @deal.is_outdated = true
+}
+
 pub fn Cabinet.turn_off(edit self) {
   claim total_kw(@modules) == 0 and has_same_switches(old self, self)
 
@@ -386,7 +392,7 @@ fn Deal.renew(edit self, take bids: List<Bid>, modules: [PowerModule], now: Time
   is_unchanged = every cable, bid in bids { has_same_needs(bid, @bids[cable]) }
   if is_unchanged and not @is_outdated and now < @held_at + deal_interval { return }
 
-  in_service = @in_service
+  in_service = modules.map(each => each.is_in_service)
   plan = dealing.deal(modules.map(each => each.cable), in_service, bids)
   self = Deal { bids, in_service, plan, held_at: now }
 }

@@ -3,7 +3,7 @@ import ./battery { Kw }
 import ./bus { Bus, Name, need_of, spare_of }
 import ./cabinet { Cabinet, could_take_more, kw_on, total_kw }
 import ./caps { Cap, Caps, Terms }
-import ./layout { Layout, Place }
+import ./layout { Layout, ModuleId, Place }
 import ./rejection { Rejection }
 import ./times { Time }
 
@@ -227,6 +227,17 @@ pub fn Depot.set_allowance(edit self, allowance: Kw) {
   for edit cabinet in @cabinets { cabinet.turn_off() }
   @uncapped = allowance
   @allowance = caps.allowance(@caps, @uncapped, @now)
+  share_allowance(edit @cabinets, @allowance, @layout.cabinet_kw(), @now)
+}
+
+// Takes a module out of service, or puts it back. The draw follows at once, but the module stays on
+// any bus that it's on until the next step.
+pub fn Depot.set_service(edit self, id: ModuleId, is_in_service: Bool) {
+  named = @cabinets.get(id.cabinet)?.modules.get(id.index) else fail Rejection.no_module
+  if named.is_in_service == is_in_service { return }
+
+  @cabinets[id.cabinet].set_service(id.index, is_in_service)
+  for edit cabinet in @cabinets { cabinet.turn_off() }
   share_allowance(edit @cabinets, @allowance, @layout.cabinet_kw(), @now)
 }
 

@@ -41,6 +41,7 @@ type Action =
   | allow(Allowance)
   | cap(CapName, from: Offset, length: Minutes, Allowance, is_daily: Bool)
   | uncap(CapName)
+  | service(Spot, is_in_service: Bool)
   | wait(Steps)
 
 type Actions = List<Action> where it.size <= 24
@@ -63,6 +64,7 @@ fn play(layout: Layout, arrivals: [Arrival; 5], actions: [Action]) -> Depot {
     before = site
     act(edit site, action) catch _ { expect site == before }
     check_safety(site)
+    if action is not :service(_, _) { expect disabled(site) == disabled(before) }
   }
 
   site
@@ -87,6 +89,7 @@ fn act(edit site: Depot, action: Action) {
       }),
     )
     :uncap(name) => change_caps(edit site, each => each.remove_cap(name.name))
+    :service(spot, is_in_service) => set_service(edit site, spot, is_in_service)
     :wait(steps) => for _ in 0..steps { _ = checked_step(edit site) }
   }
 }
@@ -103,6 +106,32 @@ fn change_caps(edit site: Depot, change: fn(edit Depot) fails Rejection) {
   } else {
     check_power(site)
   }
+}
+
+// The modules are numbered from 0 across the whole depot.
+fn disabled(site: Depot) -> Set<Int> {
+  var spots = Set<Int>()
+  for spot, each in site.cabinets.flat_map(cabinet => cabinet.modules) {
+    if not each.is_in_service { spots.add(spot) }
+  }
+
+  spots
+}
+
+fn set_service(edit site: Depot, spot: Spot, is_in_service: Bool) {
+  before = site
+  id = ModuleId { cabinet: spot / site.layout.modules, index: spot % site.layout.modules }
+  site.set_service(id, is_in_service)
+
+  var expected = disabled(before)
+  if is_in_service { expected.swap_remove(spot) } else { expected.add(spot) }
+  expect disabled(site) == expected
+  if expected == disabled(before) { expect site == before } else { check_power(site) }
+  expect switches(site) == switches(before)
+}
+
+fn switches(site: Depot) -> List<Int?> {
+  site.cabinets.flat_map(cabinet => cabinet.modules.map(each => each.cable))
 }
 
 fn checked_step(edit site: Depot) -> List<Bus> {
@@ -131,7 +160,10 @@ fn look_at(site: Depot, place: Place) -> Seen {
     cabinet: place.cabinet,
     spare: bus.departure.map(time => time - site.now - charging_time) else far_off,
     wants_kw,
-    usable_kw: min(wants_kw, own.count(each => not each.is_switching) * module_kw),
+    usable_kw: min(
+      wants_kw,
+      own.count(each => each.is_in_service and not each.is_switching) * module_kw,
+    ),
     kw: own.sum(each => each.kw),
     modules: own.size,
   }
@@ -145,6 +177,7 @@ fn check_safety(site: Depot) {
   expect site.caps.all((_, cap) => site.now < cap.from or site.allowance <= cap.terms.kw)
   expect modules.all(each => each.kw <= site.layout.module_kw)
   expect modules.all(each => each.kw == 0 or not each.is_switching)
+  expect modules.all(each => each.kw == 0 or each.is_in_service)
   for cabinet in site.cabinets {
     for each in cabinet.modules {
       if each.cable is some(cable) { expect cabinet.buses[cable]?.stage == :passed }
@@ -164,17 +197,19 @@ fn check_power(site: Depot) {
   }
 }
 
-// Once a cabinet has finished switching, a bus only lacks a module if all of them are needed by
-// buses that it hadn't overtaken five minutes ago. If it can't wait, then nor can they.
+// After a step, no disabled module is on a bus. Once a cabinet has finished switching, a bus only
+// lacks a module if all those in service are needed by buses that it hadn't overtaken five minutes
+// ago. If it can't wait, then nor can they.
 fn check_modules(site: Depot) {
   module_kw = site.layout.module_kw
   for index, cabinet in site.cabinets {
+    expect cabinet.modules.all(each => each.is_in_service or each.cable is none)
     if cabinet.modules.any(each => each.is_switching) { continue }
     buses = look(site).filter(bus => bus.cabinet == index)
     for bus in buses {
       expect bus.modules <= bus.wants_kw.ceil_div(module_kw)
       if bus.modules * module_kw >= bus.wants_kw { continue }
-      expect buses.sum(other => other.modules) == site.layout.modules
+      expect buses.sum(other => other.modules) == cabinet.modules.count(each => each.is_in_service)
       expect buses.all(other => other.modules == 0 or other.spare <= bus.spare + 300)
       if bus.spare <= 20 {
         expect buses.all(other => other.modules == 0 or other.spare <= 20)
@@ -298,4 +333,49 @@ test "with 100 caps, one can be replaced, but a new one has to wait until anothe
   for _ in 0..6 { site.step() }
   site.book_cap("new", cap_from(0, 5, 0))
   expect site.caps.size == 100 and site.allowance == 0
+}
+
+const first_module = ModuleId { cabinet: 0, index: 0 }
+
+// Bus 0 has all of the first cabinet's modules, and bus 3, which can wait longer, has the second's.
+fn two_charging_buses() -> Depot {
+  var site = Depot(small, 0)
+  plug_in(edit site, 0, Arrival { model: :fast, charge: 0, stay: 50 }, 100, false)
+  plug_in(edit site, 3, Arrival { model: :fast, charge: 0, stay: 60 }, 100, false)
+  for _ in 0..6 { site.step() }
+
+  expect look(site).map(bus => bus.kw) == [150, 100]
+  site
+}
+
+test "a disabled module's power goes elsewhere at once, but its switch waits for the next step" {
+  var site = two_charging_buses()
+  site.set_service(first_module, false)
+  expect look(site).map(bus => (bus.kw, bus.modules)) == [(100, 3), (150, 3)]
+
+  _ = checked_step(edit site)
+  expect look(site).map(bus => (bus.kw, bus.modules)) == [(100, 2), (150, 3)]
+}
+
+test "a module that's enabled before it has left its bus feeds it again at once" {
+  var site = two_charging_buses()
+  before = site
+  for is_in_service in [false, true] { site.set_service(first_module, is_in_service) }
+  expect look(site) == look(before)
+
+  _ = checked_step(edit site)
+  expect look(site).map(bus => bus.kw) == [150, 100]
+}
+
+test "a repeated DISABLE or ENABLE doesn't pass power to a bus that's now more urgent" {
+  var site = two_charging_buses()
+  is_in_service = each(false, true)
+  site.set_allowance(100)
+  site.set_service(first_module, is_in_service)
+  site.step()
+  site.set_departure("3", 600)
+
+  before = site
+  site.set_service(first_module, is_in_service)
+  expect site == before and look(site).map(bus => bus.kw) == [100, 0]
 }

@@ -27,6 +27,9 @@ pub fn cabinet_letter(cabinet: Size) -> Char { Char(u8('A' + cabinet)) }
 
 pub fn Place.label(self) -> Text { "{cabinet_letter(@cabinet)}{@cable + 1}" }
 
+// One module of one cabinet, by their positions from 0. It may not exist in a given depot.
+pub data ModuleId { cabinet: Size, index: Int }
+
 // The second module of the first cabinet is A.m2.
 pub fn module_label(cabinet: Size, index: Size) -> Text { "{cabinet_letter(cabinet)}.m{index + 1}" }
 

@@ -11,5 +11,6 @@ pub table Rejection | explanation: Str {
   over_limit        | "that's more than the site's grid connection can carry"
   too_many          | "there's no room for another cap"
   no_cap            | "no cap of that name is booked"
+  no_module         | "the depot has no such module"
   interrupted       | "the server stopped before it had finished"
 }
