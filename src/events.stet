@@ -56,6 +56,11 @@ fn between(before: Depot, after: Depot) -> List<Text> {
     }
 
     for position, each in cabinet.modules {
+      if each.is_in_service != earlier.modules[position].is_in_service {
+        kind = if each.is_in_service { "enabled" } else { "disabled" }
+        events.push("{kind} module={layout.module_label(index, position)}")
+      }
+
       if each.cable == earlier.modules[position].cable { continue }
       from = reports.bus_on_module(before, index, position)
       to = reports.bus_on_module(after, index, position)

@@ -41,6 +41,17 @@ pub fn parse_place(word: Str) -> Place? {
   Place { cabinet: letter - 'A', cable: try Size.of(number - 1) }
 }
 
+pub fn parse_module(word: Str) -> ModuleId? {
+  letter = try word.get(0)
+  if letter is not 'A'..='Z' { return none }
+  number = try (try word.bytes[1..].strip_prefix(".m")).parse_digits(10)
+  if number == 0 { return none }
+  ModuleId { cabinet: letter - 'A', index: number - 1 }
+}
+
 expect parse_place("C12") == Place { cabinet: 2, cable: 11 }
 expect parse_place(each("", "A", "A0", "a1", "1A", "A-1", "é1")) is none
 expect Place { cabinet: 25, cable: 0 }.label() == "Z1"
+expect parse_module(each("C.m12", "C.m012")) == ModuleId { cabinet: 2, index: 11 }
+expect parse_module(each("", "A", "A2", "A.m", "A.m0", "a.m2", "A.M2", "AA.m2", "é.m2")) is none
+expect parse_module(each("A.2", "Am2", ".m2", "A.m-1", "A.m+1", "A.m2x", "A.m1.m2")) is none

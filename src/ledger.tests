@@ -31,6 +31,7 @@ pub data Ledger {
   switches: List<Switch>,
   buses: List<Parked> = [],  // They're in the order of their cables.
   caps: List<Booked> = [],
+  disabled: Set<Int> = Set(),  // The modules are numbered as in `switches`.
   events: List<Text> = [],
   left_short: List<Text> = [],  // Each is worded as SHORT words it.
 }
@@ -144,6 +145,28 @@ pub fn Ledger.uncap(edit self, name: Str) -> Text {
   "OK draw={@buses.sum(bus => bus.kw)}"
 }
 
+pub fn Ledger.disable(edit self, index: Int) -> Text {
+  if index >= @switches.size { return "ERR no_module" }
+  if not @disabled.has(index) {
+    @disabled.add(index)
+    @note("disabled module={@module_name(index)}")
+    @share_allowance()
+  }
+
+  "OK draw={@buses.sum(bus => bus.kw)}"
+}
+
+pub fn Ledger.enable(edit self, index: Int) -> Text {
+  if index >= @switches.size { return "ERR no_module" }
+  if @disabled.has(index) {
+    @disabled.swap_remove(index)
+    @note("enabled module={@module_name(index)}")
+    @share_allowance()
+  }
+
+  "OK draw={@buses.sum(bus => bus.kw)}"
+}
+
 fn Ledger.end_caps(edit self) {
   for cap in replace(edit @caps, []) {
     if cap.until != @now {
@@ -166,12 +189,15 @@ fn Ledger.update_allowance(edit self) -> Bool {
 }
 
 fn Ledger.share_allowance(edit self) {
-  var left = @allowance
+  var left = @allowance, working = List<Switch>()
+  for index, each in @switches {
+    if not @disabled.has(index) { working.push(each) }
+  }
+
   turns = List.filled_by(@buses.size, at => (@spare(@buses[at]) else Int.max_value(), at))
   for (_, at) in turns.sorted() {
     edit bus = @buses[at]
-    supply =
-      @layout.module_kw * @switches.count(each => each.bus == bus.name and not each.is_moving)
+    supply = @layout.module_kw * working.count(each => each.bus == bus.name and not each.is_moving)
     bus.kw = if bus.is_due(@now) { 0 } else { min(min(bus.accepts_at(bus.charge), supply), left) }
     left -= bus.kw
   }

@@ -3,7 +3,7 @@ import ./battery { Battery, CapacityKwh, Kw, Percent, RatingKw }
 import ./bus { Bus, Name }
 import ./caps { Terms }
 import ./checks { Volts, Wiring }
-import ./layout { Place }
+import ./layout { ModuleId, Place }
 import ./rejection { Rejection }
 import ./times { TimeOfDay }
 
@@ -19,6 +19,8 @@ pub type Request =
   | short
   | try_cap(Terms)
   | modules
+  | disable(ModuleId)
+  | enable(ModuleId)
   | site
   | watch(from: Int?)
   | advance(steps: Int)
@@ -45,6 +47,8 @@ pub fn parse(line: [u8]) -> Request {
     ["TRY", begins, ends, kw] | ["TRY", begins, ends, kw, "daily"] =>
       :try_cap(parse_terms(begins, ends, kw, is_daily: words.size == 5))
     ["MODULES"] => :modules
+    ["DISABLE", name] => :disable(parse_module(name))
+    ["ENABLE", name] => :enable(parse_module(name))
     ["SITE"] => :site
     ["WATCH"] => :watch(none)
     ["WATCH", from] => :watch(parse_number(from))
@@ -56,7 +60,7 @@ pub fn parse(line: [u8]) -> Request {
 
 fn is_command(word: Str) -> Bool {
   word is "PLUG" | "DEPART" | "UNPLUG" | "ALLOW" | "STATUS" | "SHORT" | "MODULES" | "SITE" | "WATCH"
-    | "ADVANCE" | "CAP" | "UNCAP" | "CAPS" | "TRY"
+    | "ADVANCE" | "CAP" | "UNCAP" | "CAPS" | "TRY" | "DISABLE" | "ENABLE"
 }
 
 // What PLUG can say about a bus, as in `target=90`. The defaults are those of a usual city bus.
@@ -119,6 +123,8 @@ fn parse_steps(word: Str) -> Int {
 fn parse_number(word: Str) -> Int { word.parse_digits(10) else fail Rejection.bad }
 
 fn parse_time(word: Str) -> TimeOfDay { times.parse_time_of_day(word) else fail Rejection.bad }
+
+fn parse_module(word: Str) -> ModuleId { layout.parse_module(word) else fail Rejection.bad }
 
 fn parse_name(word: Str) -> Name { Name.of(word) else fail Rejection.bad }
 

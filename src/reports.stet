@@ -79,6 +79,11 @@ pub fn bus_on_module(depot: Depot, cabinet: Size, index: Size) -> Text {
 }
 
 fn module_activity(power_module: PowerModule) -> Str {
+  // One that was disabled on a bus has yet to be switched off it.
+  if not power_module.is_in_service {
+    return if power_module.cable is none { "disabled" } else { "switching" }
+  }
+
   if power_module.is_switching { return "switching" }
   if power_module.cable is none { "open" } else { "connected" }
 }

@@ -122,6 +122,10 @@ fn respond(request: Request, edit next_event: Int?) -> Text {
     :short => list_short_buses(read_depot(depot => depot))
     :try_cap(terms) => list_short_buses(read_depot(depot => depot.with_trial_cap(terms)))
     :modules => read_depot(depot => reports.modules(depot))
+    :disable(id) | :enable(id) => change_depot(depot => {
+      depot.set_service(id, is_in_service: request is :enable(_))
+      "OK draw={depot.draw()}"
+    })
     :site => read_depot(depot => reports.site(depot))
     :watch(from) => {
       upcoming = read_journal(journal => journal.next_number)

@@ -37,6 +37,8 @@ type Action =
   | allow(Power)
   | cap(BusName, Cut)  // Caps have the names of buses, which mustn't matter.
   | uncap(BusName)
+  | disable(Spot)
+  | enable(Spot)
   | wait(Steps)
 
 type Cuts = List<Cut> where it.size <= 3
@@ -73,6 +75,8 @@ fn act(edit model: Ledger, action: Action) {
       expect ask("CAP {name.name} {terms_of(booking)}") == model.cap(booking)
     }
     :uncap(name) => expect ask("UNCAP {name.name}") == model.uncap(name.name)
+    :disable(spot) => expect ask("DISABLE {model.module_name(spot)}") == model.disable(spot)
+    :enable(spot) => expect ask("ENABLE {model.module_name(spot)}") == model.enable(spot)
     :wait(steps) => for _ in 0..steps { step(edit model) }
   }
 
@@ -138,6 +142,7 @@ fn step(edit model: Ledger) {
   }))
 
   for index, line in after {
+    expect line.ends_with(" disabled bus=- kw=0") == model.disabled.has(index)
     if field(line, "bus") != field(before[index], "bus") {
       expect kw_of(before[index]) == 0 and kw_of(line) == 0
     }
@@ -154,7 +159,9 @@ fn compare(model: Ledger) {
   modules = list("MODULES")
   for index, each in model.switches {
     kw = kw_of(modules[index])
-    state = if each.is_moving {
+    state = if model.disabled.has(index) {
+      if each.bus == "-" { "disabled" } else { "switching" }
+    } else if each.is_moving {
       "switching"
     } else if each.bus == "-" {
       "open"
