@@ -948,3 +948,112 @@ test "a module that's disabled at any point of a handover gives neither bus any 
     expect ask("MODULES") == "OK 1\nA.m1 connected bus=urgent kw=60"
   })
 }
+
+test "a night with modules that are taken out of service and put back" {
+  with_options(["--cabinets=1", "--site-kw=240"], () => {
+    // This is how the night with caps ends.
+    given(["CAP peak 21:30 23:00 30 daily", "ADVANCE 24h", "ADVANCE 90m"])
+    expect ask("SITE") == "OK time=2/21:30:00 draw=0 allowance=30 limit=240 buses=0 uncapped=240"
+
+    // Out of service.
+    expect_replies([("UNCAP peak", "OK draw=0"), ("DISABLE A.m2", "OK draw=0")])
+    expect ask("MODULES").lines() == [
+      "OK 4",
+      "A.m1 open bus=- kw=0",
+      "A.m2 disabled bus=- kw=0",
+      "A.m3 open bus=- kw=0",
+      "A.m4 open bus=- kw=0",
+    ]
+
+    // A bus does without it.
+    given(["PLUG 7 A1 0 battery=1000 max=240 target=60", "DEPART 7 00:30", "ADVANCE 1m"])
+    expect ask("STATUS 7").lines() == [
+      "OK 1",
+      "7 A1 charging charge=0 target=60 kw=180 accepts=240 modules=3 departs=3/00:30:00 spare=29m",
+    ]
+    expect_replies([
+      ("SHORT", "OK 1 / 7 departs=3/00:30:00 charge=53 target=60 short_kwh=62"),
+      ("TRY 22:00 23:00 120", "OK 1 / 7 departs=3/00:30:00 charge=47 target=60 short_kwh=122"),
+    ])
+
+    // Repeats and refusals.
+    expect_replies([
+      ("DISABLE A.m2", "OK draw=180"),
+      ("ENABLE A.m1", "OK draw=180"),
+      ("DISABLE", "ERR args the command has the wrong arguments"),
+      ("DISABLE A.m1 now", "ERR args the command has the wrong arguments"),
+      ("DISABLE A2", "ERR bad a value is malformed or out of range"),
+      ("DISABLE A.m0", "ERR bad a value is malformed or out of range"),
+      ("DISABLE A.m5", "ERR no_module the depot has no such module"),
+      ("ENABLE B.m1", "ERR no_module the depot has no such module"),
+      ("SITE", "OK time=2/21:31:00 draw=180 allowance=240 limit=240 buses=1"),
+    ])
+
+    // Back in service.
+    expect ask("ENABLE A.m2") == "OK draw=180"
+    expect first_modules()[1] == "A.m2 open bus=- kw=0"
+    expect ask("SHORT") == "OK 0"
+    given(["ADVANCE 10s"])
+    expect first_modules()[1] == "A.m2 switching bus=7 kw=0"
+    given(["ADVANCE 10s"])
+    expect ask("SITE") == "OK time=2/21:31:20 draw=240 allowance=240 limit=240 buses=1"
+
+    // A whole cabinet.
+    given(["ADVANCE 3h", "ADVANCE 40s"])
+    for number in 1..=4 { given(["DISABLE A.m{number}"]) }
+    given(["PLUG 8 A1 50", "DEPART 8 06:00", "PLUG 9 A2 50", "DEPART 9 03:00", "ADVANCE 1m"])
+    expect ask("STATUS").lines() == [
+      "OK 2",
+      "8 A1 waiting charge=50 target=100 kw=0 accepts=150 modules=0 departs=3/06:00:00 spare=178m",
+      "9 A2 waiting charge=50 target=100 kw=0 accepts=150 modules=0 departs=3/03:00:00 spare=-2m",
+    ]
+    expect ask("SHORT").lines() == [
+      "OK 2",
+      "9 departs=3/03:00:00 charge=50 target=100 short_kwh=200",
+      "8 departs=3/06:00:00 charge=50 target=100 short_kwh=200",
+    ]
+
+    // One module for two buses.
+    expect ask("ENABLE A.m3") == "OK draw=0"
+    given(["ADVANCE 20s"])
+    expect ask("MODULES").lines() == [
+      "OK 4",
+      "A.m1 disabled bus=- kw=0",
+      "A.m2 disabled bus=- kw=0",
+      "A.m3 connected bus=9 kw=60",
+      "A.m4 disabled bus=- kw=0",
+    ]
+    expect ask("SHORT").lines() == [
+      "OK 2",
+      "9 departs=3/03:00:00 charge=86 target=100 short_kwh=54",
+      "8 departs=3/06:00:00 charge=93 target=100 short_kwh=28",
+    ]
+
+    // The events.
+    expect service_events() == [
+      "2/21:30:00 disabled module=A.m2",
+      "2/21:31:00 enabled module=A.m2",
+      "3/00:32:00 disabled module=A.m1",
+      "3/00:32:00 disabled module=A.m2",
+      "3/00:32:00 disabled module=A.m3",
+      "3/00:32:00 disabled module=A.m4",
+      "3/00:33:00 enabled module=A.m3",
+    ]
+  })
+}
+
+// Returns all the `disabled` and `enabled` events so far, without their numbers.
+fn service_events() -> List<Text> {
+  history = send("watcher", "WATCH 1")
+  changes = history.lines().filter(line => line.contains("abled module="))
+  changes.map(line => line.words().list()[2..].join(" "))
+}
+
+test "a restart puts every module back in service" {
+  with_server(() => {
+    given(["DISABLE A.m1"])
+    send_sigterm()
+    scenarios.start([])
+    expect send("later", "MODULES").lines()[1] == "A.m1 open bus=- kw=0"
+  })
+}
