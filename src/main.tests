@@ -1057,3 +1057,30 @@ test "a restart puts every module back in service" {
     expect send("later", "MODULES").lines()[1] == "A.m1 open bus=- kw=0"
   })
 }
+
+test "a module that two callers disable as others move the clock and allow more goes out once" {
+  with_options(["--cabinets=1", "--modules=2"], () => {
+    given(["PLUG 42 A1 20", "ALLOW 100", "ADVANCE 40s"])
+    requests = ["DISABLE A.m1", "DISABLE A.m1", "ADVANCE 20s", "ALLOW 600", "ENABLE A.m2"]
+    replies = simulate(only: [], () => tasks.map_index(5, i => send("c{i}", requests[i])))
+    expect replies[..3] == ["OK draw=60", "OK draw=60", "OK time=1/20:01:00"]
+
+    given(["ADVANCE 10s"])
+    expect ask("MODULES") == "OK 2\nA.m1 disabled bus=- kw=0\nA.m2 connected bus=42 kw=60"
+    expect service_events() is [only] and only.ends_with(" disabled module=A.m1")
+  })
+}
+
+test "when callers disable and enable a module at once, it ends up as the last event says" {
+  with_options(["--cabinets=1", "--modules=1"], () => {
+    given(["PLUG 42 A1 20", "ADVANCE 40s"])
+    requests = ["DISABLE A.m1", "ENABLE A.m1", "ADVANCE 10s"]
+    replies = simulate(only: [], () => tasks.map_index(3, i => send("c{i}", requests[i])))
+    expect replies[0] == "OK draw=0"
+
+    given(["ADVANCE 20s"])
+    outcome = (service_events().map(event => copy event[11..]).join(", "), ask("MODULES"))
+    expect outcome is ("disabled module=A.m1", "OK 1\nA.m1 disabled bus=- kw=0")
+      | ("disabled module=A.m1, enabled module=A.m1", "OK 1\nA.m1 connected bus=42 kw=60")
+  })
+}

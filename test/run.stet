@@ -69,6 +69,16 @@ fn book_caps(edit caller: Caller) {
   }
 }
 
+// The first cabinet loses all of its modules, and each of the others loses two.
+fn disable_modules(edit caller: Caller) {
+  for cabinet in 0..cabinets {
+    for number in 1..=12 {
+      if cabinet > 0 and number % 6 != cabinet % 6 { continue }
+      _ = caller.ask("DISABLE {Char(u8('A' + cabinet))}.m{number}")
+    }
+  }
+}
+
 // Each of `requests` has to foretell the day.
 fn play_day(port: net.Port, requests: [Str]) {
   var caller = Caller(port), watcher = Caller(port)
@@ -122,6 +132,11 @@ fn main() {
   book_caps(edit planner)
   play_day(port, ["SHORT", "SHORT", "TRY 22:00 01:00 18000", "TRY 19:00 21:00 18000 daily"])
   if planner.list("CAPS").size != 50 { panic("the daily caps aren't the ones that are left") }
+
+  disable_modules(edit planner)
+  play_day(port, ["SHORT", "TRY 22:00 01:00 18000"])
+  disabled = planner.list("MODULES").count(line => line.ends_with(" disabled bus=- kw=0"))
+  if disabled != 12 + 2 * (cabinets - 1) { panic("{disabled} modules are disabled") }
 
   check_prompt_replies(port)
 
