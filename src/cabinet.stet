@@ -39,6 +39,13 @@ pub type Cabinet {
   // A module stays within its own rating.
   claim every each in @modules { each.kw <= @layout.module_kw }
 
+  // A module that's out of service gives no power.
+  claim every each in @modules { each.is_in_service or each.kw == 0 }
+
+  // The deal was among just the modules that are in service, or else the next step replaces it.
+  claim @deal.is_outdated
+    or every index, each in @modules { @deal.in_service[index] == each.is_in_service }
+
   // A module is on the cable that it was dealt to, or else it's switching and carries no current.
   claim every index, each in @modules { each.is_switching or each.cable == @deal.plan[index] }
 
@@ -71,6 +78,7 @@ pub spec fn kw_on(modules: [PowerModule], cable: Int) -> Int {
 
 pub fn Cabinet.new(layout: Layout) -> Cabinet {
   claim total_kw(result.modules) == 0 and result.layout == layout and result.deal.is_outdated
+  claim every each in result.modules { each.is_in_service }
 
   Cabinet {
     layout,
@@ -113,6 +121,11 @@ pub spec fn has_same_switches(before: Cabinet, after: Cabinet) -> Bool {
     each.cable == before.modules[index].cable
       and each.is_switching == before.modules[index].is_switching
   }
+}
+
+pub spec fn has_same_service(before: [PowerModule], after: [PowerModule]) -> Bool {
+  after.size == before.size
+    and every index, each in after { each.is_in_service == before[index].is_in_service }
 }
 
 // Each battery has gained just what its modules gave it. A bus has gone if its time had come and no
@@ -177,21 +190,24 @@ spec fn cannot_wait(cabinet: Cabinet, cable: Int, now: Time) -> Bool {
     and spare_of(bus, now, cabinet.layout.modules * cabinet.layout.module_kw) <= 20
 }
 
-// However old the deal is, a bus that can't wait only lacks a module if all of them are for buses
-// that can't wait either.
+// However old the deal is, a bus that can't wait only lacks a module if all those in service are
+// for buses that can't wait either.
 pub spec fn serves_those_who_cannot_wait(cabinet: Cabinet, now: Time) -> Bool {
   every cable, slot in cabinet.buses {
     if cannot_wait(cabinet, cable, now)
         and cabinet.deal.plan.count(owner => owner == cable)
           < modules_needed(slot, cabinet.layout, now) {
-      every owner in cabinet.deal.plan {
-        owner is some(winner) and cannot_wait(cabinet, winner, now)
+      every index, owner in cabinet.deal.plan {
+        if cabinet.modules[index].is_in_service {
+          owner is some(winner) and cannot_wait(cabinet, winner, now)
+        }
       }
     }
   }
 }
 
-// The deal stands, except that it's outdated if a bus's departure has changed.
+// The deal stands, except that it's outdated if a bus's departure has changed, or which modules are
+// in service.
 pub spec fn keeps_deal(before: Cabinet, after: Cabinet) -> Bool {
   has_new_departure = any cable, slot in before.buses {
     slot is some(was)
@@ -201,7 +217,11 @@ pub spec fn keeps_deal(before: Cabinet, after: Cabinet) -> Bool {
 
   (after.deal.bids, after.deal.plan, after.deal.held_at)
       == (before.deal.bids, before.deal.plan, before.deal.held_at)
-    and after.deal.is_outdated == (before.deal.is_outdated or has_new_departure)
+    and after.deal.in_service == before.deal.in_service
+    and after.deal.is_outdated
+      == (before.deal.is_outdated
+        or has_new_departure
+        or not has_same_service(before.modules, after.modules))
 }
 
 pub spec fn has_recent_deal(cabinet: Cabinet, now: Time) -> Bool {
@@ -214,6 +234,13 @@ pub spec fn has_followed_deal(before: Cabinet, after: Cabinet) -> Bool {
   after.modules.size == before.modules.size and every index, each in after.modules {
     (each.cable == after.deal.plan[index] or before.modules[index].kw > 0)
       and each.is_switching == (before.modules[index].cable != after.deal.plan[index])
+  }
+}
+
+// No module that's out of service is on a bus, or dealt to one.
+pub spec fn has_opened_disabled(cabinet: Cabinet) -> Bool {
+  every index, each in cabinet.modules {
+    each.is_in_service or (each.cable is none and cabinet.deal.plan[index] is none)
   }
 }
 
@@ -241,6 +268,7 @@ pub fn Cabinet.set_service(edit self, index: Size, is_in_service: Bool) {
 
 pub fn Cabinet.turn_off(edit self) {
   claim total_kw(@modules) == 0 and has_same_switches(old self, self)
+  claim has_same_service(old @modules, @modules)
 
   for edit each in @modules { each.drive(0) }
 }
@@ -250,7 +278,10 @@ pub spec fn could_take_more(cabinet: Cabinet, cable: Int, now: Time) -> Bool {
   cabinet.buses.get(cable) is some(some(bus))
     and kw_on(cabinet.modules, cable) < need_of(bus, now)
     and any each in cabinet.modules {
-      each.cable == cable and not each.is_switching and each.kw < cabinet.layout.module_kw
+      each.cable == cable
+        and not each.is_switching
+        and each.is_in_service
+        and each.kw < cabinet.layout.module_kw
     }
 }
 
@@ -259,6 +290,7 @@ pub spec fn could_take_more(cabinet: Cabinet, cable: Int, now: Time) -> Bool {
 pub fn Cabinet.feed(edit self, cable: Cable, budget: Kw, now: Time) -> Kw {
   claim result <= budget and total_kw(@modules) == total_kw(old @modules) + result
   claim has_same_switches(old self, self) and has_same_buses_and_deal(old self, self)
+  claim has_same_service(old @modules, @modules)
   claim every other: Int {
     if other != cable {
       kw_on(@modules, other) == kw_on(old @modules, other)
@@ -316,6 +348,7 @@ pub fn Cabinet.step(edit self, now: Time) -> List<Bus> {
   claim has_charged_buses(old self, self, now)
   claim has_renewed_deal(old self, self, now) and has_followed_deal(old self, self)
   claim serves_those_who_cannot_wait(self, now)
+  claim has_same_service(old @modules, @modules) and has_opened_disabled(self)
 
   step_buses(edit @buses, @modules)
   @deal.renew(collect_bids(@buses, @layout, now), @modules, now)
@@ -344,7 +377,7 @@ fn step_buses(edit buses: List<Bus?>, modules: [PowerModule]) {
 
 fn follow_plan(edit modules: List<PowerModule>, plan: [Cable?]) {
   proved require plan.size == modules.size
-  claim modules.size == old modules.size
+  claim modules.size == old modules.size and has_same_service(old modules, modules)
   claim every index, each in modules {
     power_module.has_begun_step((old modules)[index], each)
       and each.is_switching == ((old modules)[index].cable != plan[index])
@@ -384,7 +417,10 @@ fn Deal.renew(edit self, take bids: List<Bid>, modules: [PowerModule], now: Time
   claim every cable, bid in @bids { has_same_needs(bids[cable], bid) }
   spec has_new_needs = any cable, bid in old bids { not has_same_needs(bid, (old @bids)[cable]) }
   claim if old @is_outdated or has_new_needs or now - old @held_at >= 300 {
-    @bids == old bids and @held_at == now and not @is_outdated
+    @bids == old bids
+      and @held_at == now
+      and not @is_outdated
+      and every index, each in modules { @in_service[index] == each.is_in_service }
   } else {
     self == old self
   }

@@ -99,10 +99,27 @@ fn most_urgent_in_need(plan: [Cable?], bids: [Bid]) -> Cable? {
   best
 }
 
+spec fn is_easiest_to_give(choice: Size?, plan: [Cable?], in_service: [Bool], bids: [Bid]) -> Bool {
+  (if choice is some(best) { best < plan.size and in_service[best] })
+    and every index, owner in plan {
+      if in_service[index] {
+        choice is some(best) and slack_of(owner, bids) <= slack_of(plan[best], bids)
+      }
+    }
+}
+
 // Of the modules in service, returns a free one, or else one whose bus has the most time to spare.
 fn easiest_to_give(plan: [Cable?], in_service: [Bool], bids: [Bid]) -> Size? {
+  require in_service.size == plan.size
+  claim is_easiest_to_give(result, plan, in_service, bids)
+
   var best: Size? = none, most_spare = 0
   for index, owner in plan {
+    invariant is_easiest_to_give(best, plan[..index], in_service, bids)
+    invariant if best is some(at) {
+      plan[at] is some(holder) and holder < bids.size and bids[holder].spare == most_spare
+    }
+
     if not in_service[index] { continue }
     spare = bids[owner else return index].spare
     if best is none or spare > most_spare { (best, most_spare) = (index, spare) }

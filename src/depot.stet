@@ -58,6 +58,9 @@ pub type Depot {
   // Only the clock and a request about a cap change the caps.
   claim every method except [step, book_cap, remove_cap, replace_caps] { @caps == old @caps }
 
+  // Only a request about a module changes which of them are in service.
+  claim every method except [set_service] { has_same_service(old @cabinets, @cabinets) }
+
   // Between steps, no time passes, no bus leaves, no battery changes and no deal is held.
   claim every method except [step] {
     @now == old @now and every index, each in @cabinets {
@@ -69,7 +72,7 @@ pub type Depot {
   // Only a step moves a switch or ends its rest, and an arrival, a departure time or a cap that
   // doesn't change the allowance leaves the power as it is until then.
   claim every method except [step] { has_same_switches(old @cabinets, @cabinets) }
-  claim every method except [step, set_allowance] {
+  claim every method except [step, set_allowance, set_service] {
     if @allowance == old @allowance {
       every index, each in @cabinets { each.modules == (old @cabinets)[index].modules }
     }
@@ -79,6 +82,9 @@ pub fn Depot.new(layout: Layout, now: Time) -> Depot {
   require now >= 0
   claim result.layout == layout and result.allowance == layout.site_kw
   claim result.uncapped == layout.site_kw and result.caps.is_empty()
+  claim every each in result.cabinets {
+    each.modules.all(power_module => power_module.is_in_service)
+  }
 
   Depot {
     layout,
@@ -230,9 +236,32 @@ pub fn Depot.set_allowance(edit self, allowance: Kw) {
   share_allowance(edit @cabinets, @allowance, @layout.cabinet_kw(), @now)
 }
 
+// This module is in service or out of it as `is_in_service` says, and every other is as it was.
+spec fn sets_only(id: ModuleId, is_in_service: Bool, before: [Cabinet], after: [Cabinet]) -> Bool {
+  every position, each in after {
+    every index, power_module in each.modules {
+      was = before[position].modules[index].is_in_service
+      power_module.is_in_service
+        == if (position, index) == (id.cabinet, id.index) { is_in_service } else { was }
+    }
+  }
+}
+
 // Takes a module out of service, or puts it back. The draw follows at once, but the module stays on
 // any bus that it's on until the next step.
 pub fn Depot.set_service(edit self, id: ModuleId, is_in_service: Bool) {
+  claim succeeds == (id.cabinet < @layout.cabinets and 0 <= id.index < @layout.modules)
+  claim sets_only(id, is_in_service, old @cabinets, @cabinets)
+  claim changes_only(none, old @cabinets, @cabinets)
+
+  // A refusal or a repeat changes nothing, and otherwise the allowance is shared out afresh.
+  claim if fails or (old @cabinets)[id.cabinet].modules[id.index].is_in_service == is_in_service {
+    self == old self
+  } else {
+    serves_only_needs(@cabinets, @now)
+      and serves_most_urgent(@cabinets, @allowance, @layout.modules * @layout.module_kw, @now)
+  }
+
   named = @cabinets.get(id.cabinet)?.modules.get(id.index) else fail Rejection.no_module
   if named.is_in_service == is_in_service { return }
 
@@ -320,6 +349,7 @@ pub fn Depot.step(edit self) -> ignorable List<Bus> {
   claim serves_only_needs(@cabinets, @now)
   claim serves_most_urgent(@cabinets, @allowance, @layout.modules * @layout.module_kw, @now)
   claim every each in @cabinets { cabinet.serves_those_who_cannot_wait(each, @now) }
+  claim every each in @cabinets { cabinet.has_opened_disabled(each) }
   claim every index, each in @cabinets {
     cabinet.has_charged_buses((old @cabinets)[index], each, @now)
       and cabinet.has_renewed_deal((old @cabinets)[index], each, @now)
@@ -342,7 +372,7 @@ pub fn Depot.step(edit self) -> ignorable List<Bus> {
 fn share_allowance(edit cabinets: List<Cabinet>, allowance: Kw, supply: Kw, now: Time) {
   proved require every each in cabinets { total_kw(each.modules) == 0 }
   claim cabinets.sum(each => total_kw(each.modules)) <= allowance
-  claim has_same_switches(old cabinets, cabinets)
+  claim has_same_switches(old cabinets, cabinets) and has_same_service(old cabinets, cabinets)
   claim every index, each in cabinets {
     cabinet.has_same_buses_and_deal((old cabinets)[index], each)
   }
@@ -383,6 +413,12 @@ fn share_allowance(edit cabinets: List<Cabinet>, allowance: Kw, supply: Kw, now:
 spec fn has_same_switches(before: [Cabinet], after: [Cabinet]) -> Bool {
   after.size == before.size
     and every index, each in after { cabinet.has_same_switches(before[index], each) }
+}
+
+spec fn has_same_service(before: [Cabinet], after: [Cabinet]) -> Bool {
+  after.size == before.size and every index, each in after {
+    cabinet.has_same_service(before[index].modules, each.modules)
+  }
 }
 
 fn by_urgency(cabinets: [Cabinet], supply: Kw, now: Time) -> List<Place> {

@@ -25,10 +25,12 @@ data Options is cli.Cli {
   speed: Speed = 60,  // depot seconds per real second, or 0 to move only by ADVANCE
 }
 
-// Nothing but a caller's request sets the uncapped allowance, or books or removes a cap.
+// Nothing but a caller's request sets the uncapped allowance, books or removes a cap, or changes
+// which modules are in service.
 claim never uses Depot.set_allowance except [talk.respond]
 claim never uses Depot.book_cap except [talk.respond]
 claim never uses Depot.remove_cap except [talk.respond]
+claim never uses Depot.set_service except [talk.respond]
 
 // The exit code is 2 for a bad option, and 1 for any other failure.
 fn main() {

@@ -11,6 +11,7 @@ pub type PowerModule {
 }
   claim @kw == 0 or (@cable is not none and not @is_switching and @is_in_service)
   claim every method { is_switched_safely(old self, self) }
+  claim every method except [set_service] { @is_in_service == old @is_in_service }
 
 // The switch has stayed where it was, or else there's no current on either side of its move.
 pub spec fn is_switched_safely(before: PowerModule, after: PowerModule) -> Bool {

@@ -30,6 +30,14 @@ pub fn parse(line: [u8]) -> Request {
     line.word_list() is [command, number] and command == "ALLOW" and number.parse_digits(10) == kw
   }
 
+  claim if succeeds and result is :disable(_) {
+    line.word_list() is [command, _] and command == "DISABLE"
+  }
+
+  claim if succeeds and result is :enable(_) {
+    line.word_list() is [command, _] and command == "ENABLE"
+  }
+
   words = (line.utf8() else fail Rejection.unknown).words().list()
   match words[..] {
     ["PLUG", name, place, charge, ..] =>

@@ -91,6 +91,14 @@ fn respond(request: Request, edit next_event: Int?) -> Text {
   claim if succeeds and request is :cap(_, _) { Depot.book_cap returned _ }
   claim if succeeds and request is :uncap(_) { Depot.remove_cap returned _ }
 
+  // A module is only taken out of service by DISABLE and put back by ENABLE, and it's the one
+  // named.
+  claim before Depot.set_service(_, id, is_in_service) {
+    request == if is_in_service { :enable(id) } else { :disable(id) }
+  }
+
+  claim if succeeds and request is :disable(_) | :enable(_) { Depot.set_service returned _ }
+
   match request {
     :plug(place, bus) => {
       change_depot(depot => depot.plug(place, bus))
