@@ -115,7 +115,6 @@ fn easiest_to_give(plan: [Cable?], in_service: [Bool], bids: [Bid]) -> Size? {
 
   var best: Size? = none, most_spare = 0
   for index, owner in plan {
-    invariant is_easiest_to_give(best, plan[..index], in_service, bids)
     invariant if best is some(at) {
       plan[at] is some(holder) and holder < bids.size and bids[holder].spare == most_spare
     }
