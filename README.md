@@ -1,12 +1,13 @@
 # Bus depot chargers
 A TCP server that plays the charging cabinets of a bus depot. Each cabinet switches a few whole
 power modules among its cables, and all of them share one allowance for the site. Callers plug in
-buses, set their departures, lower the allowance and book caps on it ahead of time. The server
-checks each connection, moves modules as the batteries fill, and reports progress and which buses
-will leave short.
+buses, set their departures, lower the allowance, book caps on it ahead of time and take modules out
+of service. The server checks each connection, moves modules as the batteries fill, and reports
+progress and which buses will leave short.
 
-The depot and its caps are kept only in memory, so a restart forgets them. There's no sign-in, so
-listen only where every caller is trusted. NOTES.md has the owner's decisions and the finer rules.
+The depot and its caps are kept only in memory, so a restart forgets them, and puts every module
+back in service. There's no sign-in, so listen only where every caller is trusted. NOTES.md has the
+owner's decisions and the finer rules.
 
 ## Running it
     stet build
@@ -58,7 +59,9 @@ a command, or is over 1,024 bytes, closes the connection.
 | `TRY HH:MM HH:MM kW [daily]` | Gives what SHORT would if that cap were added now, and changes nothing. |
 | `STATUS [bus]` | Lists the buses, or one of them. |
 | `SHORT` | Lists the buses that will leave below their target if nothing is changed, as they'll be then. |
-| `MODULES` | Lists the modules, each `open`, `switching` or `connected`, with its bus and power. |
+| `MODULES` | Lists the modules, each `open`, `switching`, `connected` or `disabled`, with its bus and power. |
+| `DISABLE module` | Takes a module such as `A.m2` out of service, and off any bus. The draw follows at once. |
+| `ENABLE module` | Puts it back in service. The draw follows at once. |
 | `SITE` | Gives the time, the draw, the allowance in force, the limit and the number of buses. While a cap keeps the allowance below ALLOW's number, it adds that number as `uncapped`. |
 | `WATCH [n]` | Sends `EVENT n time kind …` lines between replies, from now on or from event n. |
 | `ADVANCE span` | Moves the clock on by a span such as `30s`, `5m` or `8h`: a multiple of ten seconds, up to a day. |
@@ -76,10 +79,11 @@ A bus's name has up to 32 letters, digits and dashes, and doesn't begin with a d
 A bus begins with the states `locking`, `handshake` and `insulation_test`. It then either stays in
 `failed_voltage` or `failed_insulation`, or is `waiting`, `charging` or `ready`, until it's `leaving`.
 Its `spare` is how long it could wait and still reach its target, with its cabinet to itself.
-That takes no account of the allowance or of its checks, so ask SHORT whether it will make it.
+That takes no account of the allowance, of disabled modules or of its checks, so ask SHORT whether
+it will make it.
 
 The kinds of event are `plugged`, `passed`, `failed_voltage`, `failed_insulation`, `scheduled`,
-`switched`, `progress`, `ready`, `left` and `allowance`.
+`switched`, `progress`, `ready`, `left`, `allowance`, `disabled` and `enabled`.
 
 ### Caps
 The allowance in force is the lowest of ALLOW's number and every cap that holds. SHORT takes in each
@@ -106,6 +110,35 @@ comes back each day for its full hours.
 There can be 100 caps, each from 0 kW up to `--site-kw`. Their names are formed like those of buses,
 and are separate from them.
 
+### Modules out of service
+A disabled module gives no power from the reply on, and its cabinet deals among the others at the
+next step. SHORT and TRY take it to stay disabled. On a new server with the options above:
+
+    > PLUG 42 A1 20 max=120
+    OK
+    > ADVANCE 1m
+    OK time=1/20:01:00
+    > DISABLE A.m2
+    OK draw=60
+    > MODULES
+    OK 4
+    A.m1 connected bus=42 kw=60
+    A.m2 switching bus=42 kw=0
+    A.m3 open bus=- kw=0
+    A.m4 open bus=- kw=0
+    > ADVANCE 20s
+    OK time=1/20:01:20
+    > MODULES
+    OK 4
+    A.m1 connected bus=42 kw=60
+    A.m2 disabled bus=- kw=0
+    A.m3 connected bus=42 kw=60
+    A.m4 open bus=- kw=0
+
+A module is never switched while current flows, so one that's on a bus stays there, `switching`,
+until the next step. It's only off the bus once MODULES lists it as `disabled`. Disabling or enabling
+a module that's so already changes nothing, and sends no event.
+
 ## What's proved
 These hold for every shape of depot, after any commands and steps of the clock.
 
@@ -113,9 +146,9 @@ These hold for every shape of depot, after any commands and steps of the clock.
 - The site never draws more than its allowance, and no module gives more than its rating.
 - The allowance is the lowest of ALLOW's number and every cap that holds. That number begins at the
   site's limit. Only ALLOW changes it, and then to the number on its line.
-- After each step, each ALLOW and each CAP or UNCAP that changes the allowance, a bus only has less
-  power than it and its connected modules could take if the whole allowance is in use, and none of
-  it by a bus with more time to spare.
+- After each step, each ALLOW, each CAP or UNCAP that changes the allowance, and each DISABLE or
+  ENABLE that changes a module, a bus only has less power than it and its connected modules could
+  take if the whole allowance is in use, and none of it by a bus with more time to spare.
 
 **Caps**
 - The site never draws more than a booked cap while the clock is within that cap's hours, which take
@@ -130,24 +163,32 @@ These hold for every shape of depot, after any commands and steps of the clock.
 **Modules**
 - A module's switch only moves if it carried no current before that step and carries none after it.
   A module has one switch position, so it can't feed two buses.
-- In each deal, a bus gets fewer modules than it needs only if every module went to a bus with no
-  more time to spare, and it never gets more. The needs and spare times are those of the buses that
-  are on the cables at that moment. Every deal comes to an end.
+- In each deal, a bus gets fewer modules than it needs only if every module in service went to a
+  bus with no more time to spare, and it never gets more. The needs and spare times are those of the
+  buses that are on the cables at that moment. Every deal comes to an end.
 - After each step, a bus with twenty seconds to spare or less has been dealt all the modules that it
-  needs, unless they've all gone to buses that also have twenty seconds or less.
-- A cabinet deals at the next step if a departure has changed, if a bus needs a different number of
-  modules, if one that needs any has crossed that twenty-second mark, or if five minutes are up, and
-  at no other time. Between deals, a bus that has become the most urgent does wait (see NOTES.md).
+  needs, unless all those in service have gone to buses that also have twenty seconds or less.
+- A cabinet deals at the next step if a departure has changed, if one of its modules has been
+  disabled or enabled, if a bus needs a different number of modules, if one that needs any has
+  crossed that twenty-second mark, or if five minutes are up, and at no other time. Between deals, a
+  bus that has become the most urgent does wait (see NOTES.md).
 - A module goes to the bus that it was dealt to at the first step that finds it without current, and
   feeds no other.
+
+**Modules out of service**
+- A disabled module gives no power. After each step it's on no bus, and is dealt to none.
+- Every module begins in service. Only DISABLE takes one out and only ENABLE puts one back, and each
+  changes that for just one module. That it's the module named on the line is only tested.
+- The depot accepts either request for any module that it has. Neither changes a bus or moves a
+  switch, and a refusal or a repeat changes nothing.
 
 **Buses**
 - A bus passes its checks, after three steps, exactly if it has 200 to 1,000 V and 100 Ω for each
   volt. A module is never on an empty cable, or on a bus that hasn't passed.
 - At each step a battery gains just what its modules gave, and nothing else changes its charge. It's
   never given more than the curve in NOTES.md allows, or charged past its target.
-- A bus's time to spare is exactly what would be left if it charged, step by step, with its cabinet
-  to itself.
+- A bus's time to spare is exactly what would be left if it charged, step by step, with its whole
+  cabinet to itself.
 - No step gives current to a bus that's due out. It leaves at the first step that finds it due and
   without current, and never sooner.
 - The depot accepts a bus with a new name on any free cable, a departure for any bus that isn't
@@ -155,16 +196,18 @@ These hold for every shape of depot, after any commands and steps of the clock.
 - An arrival or a departure time changes nothing on any other cable, and no module until the next
   step. A new allowance changes no bus and moves no switch.
 
-The proofs are about the depot's own state. Apart from ALLOW's number, they stop short of the
-protocol: they don't show that a line is read rightly, that the options reach the depot, or that a
-reply or an event says what the depot holds. The rules about a change cover the depot's methods, and
-wouldn't see new code that replaced the whole depot. Nor is it proved that a request can't panic.
+The proofs are about the depot's own state. Apart from ALLOW's number and the words DISABLE and
+ENABLE, they stop short of the protocol: they don't show that a line is read rightly, that the
+options reach the depot, or that a reply or an event says what the depot holds. The rules about a
+change cover the depot's methods, and wouldn't see new code that replaced the whole depot. Nor is it
+proved that a request can't panic.
 Indexes and arithmetic that aren't proved are checked at run time. A panic in a request drops that
 change whole and ends its connection, but one in a step of the running clock ends the server, and
 the depot is lost.
 
 ## What's only tested
-- That SHORT names just the buses that then leave short, with what they're short of, caps included.
+- That SHORT names just the buses that then leave short, with what they're short of, caps and
+  disabled modules included.
 - That TRY gives what SHORT would with that cap, and changes nothing.
 - Who wins a tie, and that no module moves without need.
 - The replies, the refusals and the events. Generated nights compare them with a plain model,
@@ -172,5 +215,5 @@ the depot is lost.
 - The options, the pace of the clock, the timeouts, and callers who act at once, on a simulated
   network.
 - Turning a caller away when the server is full, and a SHORT, TRY or ADVANCE that's interrupted.
-- A whole day in the largest depot, with 312 buses, on the built server, with no caps and with 100,
-  and that no reply waits for a slow request behind it.
+- A whole day in the largest depot, with 312 buses, on the built server, with no caps, with 100,
+  and with 62 modules disabled, and that no reply waits for a slow request behind it.
