@@ -140,70 +140,72 @@ until the next step. It's only off the bus once MODULES lists it as `disabled`. 
 a module that's so already changes nothing, and sends no event.
 
 ## What's proved
-These hold for every shape of depot, after any commands and steps of the clock.
+These hold for every shape of depot, after any requests and steps of the clock. A *step* is ten
+seconds. In a *deal*, a cabinet decides which bus each module should feed. A bus *needs* enough
+whole modules to cover what its battery accepts, from when it passes its checks until it's due out.
 
 **Power**
 - The site never draws more than its allowance, and no module gives more than its rating.
 - The allowance is the lowest of ALLOW's number and every cap that holds. That number begins at the
-  site's limit. Only ALLOW changes it, and then to the number on its line.
-- After each step, each ALLOW, each CAP or UNCAP that changes the allowance, and each DISABLE or
-  ENABLE that changes a module, a bus only has less power than it and its connected modules could
-  take if the whole allowance is in use, and none of it by a bus with more time to spare.
+  site's limit, and only ALLOW changes it.
+- Power goes first to the bus with the least time to spare. A bus only gets less than it could take
+  from its connected modules if the whole allowance is in use, and none of it by a bus with more
+  time. This holds after each step, each ALLOW, and any other request that changes the allowance or
+  which modules are in service.
+- Any allowance up to the limit is accepted. It changes no bus and moves no switch.
 
 **Caps**
-- The site never draws more than a booked cap while the clock is within that cap's hours, which take
-  in its first time and not its second.
+- The site never draws more than a booked cap, from the cap's first time until its second.
 - A cap stays as it was booked until the clock next shows its second time, unless a CAP or an UNCAP
   names it. Then it's gone, or if it's daily, booked for the same hours a day later.
-- The depot accepts any cap up to the limit, unless its name is new and there are 100 already. It
-  removes any cap that it has. A refusal changes nothing.
+- Any cap up to the limit is accepted, unless its name is new and there are 100 already. Any cap
+  that's booked can be removed. A refusal changes nothing.
 - Booking or removing a cap changes no other cap and no bus, and moves no switch. If the allowance
-  stays the same, so do the modules.
+  stays the same, so does each module's power.
 
 **Modules**
-- A module's switch only moves if it carried no current before that step and carries none after it.
-  A module has one switch position, so it can't feed two buses.
-- In each deal, a bus gets fewer modules than it needs only if every module in service went to a
-  bus with no more time to spare, and it never gets more. The needs and spare times are those of the
-  buses that are on the cables at that moment. Every deal comes to an end.
-- After each step, a bus with twenty seconds to spare or less has been dealt all the modules that it
-  needs, unless all those in service have gone to buses that also have twenty seconds or less.
-- A cabinet deals at the next step if a departure has changed, if one of its modules has been
-  disabled or enabled, if a bus needs a different number of modules, if one that needs any has
-  crossed that twenty-second mark, or if five minutes are up, and at no other time. Between deals, a
-  bus that has become the most urgent does wait (see NOTES.md).
-- A module goes to the bus that it was dealt to at the first step that finds it without current, and
-  feeds no other.
+- A module feeds at most one bus. Its switch only moves at a step, with no current just before or
+  just after.
+- In a deal, no bus gets more modules than it needs. It gets fewer only if every module in service
+  went to a bus with as little time to spare, or less. Every deal comes to an end.
+- A cabinet deals again after five minutes, or at the next step if a departure changes, a module is
+  disabled or enabled, a bus needs a different number of modules, or a bus that needs any crosses
+  the mark of twenty seconds to spare. It deals at no other time.
+- After each step, a bus with twenty seconds to spare or less has been dealt all that it needs,
+  unless every module in service went to a bus that also has twenty seconds or less. Apart from
+  that, a bus that becomes the most urgent waits for the next deal, even if it then leaves short.
+- A module moves to the bus that it was dealt to at the first step that finds it without current,
+  and feeds no other in the meantime.
 
 **Modules out of service**
-- A disabled module gives no power. After each step it's on no bus, and is dealt to none.
+- A disabled module gives no power. From the next step on, it's on no bus and is dealt to none.
 - Every module begins in service. Only DISABLE takes one out and only ENABLE puts one back, and each
-  changes that for just one module. That it's the module named on the line is only tested.
-- The depot accepts either request for any module that it has. Neither changes a bus or moves a
+  does so for just one module.
+- Either request is accepted for any module that the depot has. Neither changes a bus or moves a
   switch, and a refusal or a repeat changes nothing.
 
 **Buses**
-- A bus passes its checks, after three steps, exactly if it has 200 to 1,000 V and 100 Ω for each
-  volt. A module is never on an empty cable, or on a bus that hasn't passed.
+- A bus passes its checks, after three steps, exactly if it has 200 to 1,000 V and at least 100 Ω
+  for each volt. A module is never on an empty cable, or on a bus that hasn't passed.
 - At each step a battery gains just what its modules gave, and nothing else changes its charge. It's
-  never given more than the curve in NOTES.md allows, or charged past its target.
-- A bus's time to spare is exactly what would be left if it charged, step by step, with its whole
-  cabinet to itself.
-- No step gives current to a bus that's due out. It leaves at the first step that finds it due and
-  without current, and never sooner.
-- The depot accepts a bus with a new name on any free cable, a departure for any bus that isn't
-  leaving yet, and any allowance up to the limit.
-- An arrival or a departure time changes nothing on any other cable, and no module until the next
-  step. A new allowance changes no bus and moves no switch.
+  never given more than it accepts (see NOTES.md), or charged past its target.
+- A bus's time to spare is exactly what would be left if it charged from now on with its whole
+  cabinet to itself, disabled modules included.
+- A bus's current stops at the first step that finds it due out, so it can still flow just after
+  UNPLUG's reply. It leaves at the first step that finds it due and without current, and never
+  sooner.
+- A bus with a new name is accepted on any free cable, and a departure for any bus that isn't
+  leaving yet. Neither changes another cable, or any module before the next step.
 
-The proofs are about the depot's own state. Apart from ALLOW's number and the words DISABLE and
-ENABLE, they stop short of the protocol: they don't show that a line is read rightly, that the
-options reach the depot, or that a reply or an event says what the depot holds. The rules about a
-change cover the depot's methods, and wouldn't see new code that replaced the whole depot. Nor is it
-proved that a request can't panic.
-Indexes and arithmetic that aren't proved are checked at run time. A panic in a request drops that
-change whole and ends its connection, but one in a step of the running clock ends the server, and
-the depot is lost.
+**Where the proofs stop**
+- They cover what the depot does with a request, and not the way there or back. It's only tested
+  that a line becomes the right request, with the right module, bus, time and numbers, that the
+  options reach the depot, and that a reply or an event says what the depot holds.
+- The rules about what may change cover the depot's methods. They wouldn't see new code that
+  replaced the whole depot.
+- It isn't proved that nothing panics. Indexes and arithmetic that aren't proved are checked at run
+  time. A panic in a request drops that change whole and ends its connection. One in a step of the
+  running clock ends the server, and the depot is lost.
 
 ## What's only tested
 - That SHORT names just the buses that then leave short, with what they're short of, caps and
