@@ -40,3 +40,48 @@ The examples use `--cabinets 1 --site-kw 240 --speed 0`.
    `DISABLE A.m2` at once and closed the connection. A.m2 stayed in service.
 6. **A bus may be named `EVENT`.** Its line in STATUS is then `EVENT A1 locking …`. That stalled my
    client, which told events from replies by their first word.
+
+## 2027-01-07, a second look
+**No bug found.** I looked where the review above didn't, all on the built server.
+
+- The ten-minute timeout, in real time, with 11 kinds of caller. Silent ones, and watchers that had
+  begun a line, were closed at 600 s, even while events flowed. Other watchers stayed, as did callers
+  that sent a byte every 30 s. No half-sent ALLOW ran.
+- "Answers just as today": 300 random depots against the build from before DISABLE, and 300 against
+  the one from before caps. Every reply and event was the same, byte for byte.
+- 40 days of 312 close rivals. SHORT matched those that left each day, a watcher missed none of
+  3,744,000 events, and memory stayed at 23 MB.
+- 500 nights of close rivals in one cabinet, most under a tight limit, looking for a module that does
+  little but switch. The most was 16 moves in an hour.
+- 300 SHORTs at once in the largest depot. All agreed, in 34 s and 48 MB, and SITE didn't wait.
+- Odd and out-of-range options, a port in use, and the clock's pace at six speeds from 1 to 3600,
+  with the process frozen for 10 s. The clock caught up.
+- Each command as a connection's first line, HTTP and TLS strangers, a caller that closes only its
+  sending side, and a server that's full of watchers, which says `ERR full` until they go.
+
+### For the owner to decide
+These go on from the six above. Each follows the written rules, and you chose most of them, so this
+is what they can cost. Each example starts anew with `--cabinets 1 --site-kw 240 --speed 0`.
+
+7. **Booking the next cut under the same name lifts the one in force.** Send `PLUG 7 A1 20`,
+   `CAP grid 19:00 23:00 30` and `ADVANCE 1m`. Then `CAP grid 02:00 04:00 30` gives `OK … draw=150`
+   in the middle of the first cut. The reply doesn't say that it replaced anything.
+8. **A time can land on the wrong day,** and only the day in the reply shows it.
+   - After `PLUG 7 A1 20` and `ADVANCE 30m`, `DEPART 7 20:30` means tomorrow. The bus is at 38%, but
+     has `spare=1273m` and isn't in SHORT. At the default speed, a minute passes in one real second.
+   - After `PLUG 7 A1 20`, `DEPART 7 23:30` and `ADVANCE 1m`, `CAP tomorrow 19:00 23:00 0` cuts the
+     power tonight. SHORT goes from nothing to 245 kWh.
+9. **A bus that can't make it takes much from another, and gains little.** Send
+   `PLUG ok A1 50 target=70`, `DEPART ok 23:00`, `PLUG big A2 0 battery=2000 max=1000` and
+   `DEPART big 04:00`. Ok gets 17 of its 80 kWh and leaves at 54%, and big is still short, at 94%.
+10. **Switching alone can leave a bus short.** Send `PLUG a A1 0 max=240 target=60`, the same for b
+    on A2, and `DEPART` each at 22:03. Bus b leaves 8 kWh short. If its DEPART is held back until
+    21:01, they charge in turn and both reach their targets.
+11. **TRY can't forecast easing a cap.** Send `PLUG 42 A1 0 battery=1000 max=120 target=60`,
+    `DEPART 42 02:00` and `CAP grid 22:00 01:00 0`. `TRY 22:00 01:00 90` says 242 kWh short, but
+    after `CAP grid 22:00 01:00 90`, SHORT gives `OK 0`. TRY adds a cap where CAP replaces one.
+12. **A bus that failed its checks isn't in SHORT until it has a departure.** After
+    `PLUG 7 A1 5 insulation=1` and `ADVANCE 1m`, SHORT gives `OK 0`. After `DEPART 7 06:00`, it says
+    380 kWh short, while STATUS shows `spare=378m` beside `failed_insulation`.
+13. **A blank line or a lower-case command drops all that follows it.** I sent `SITE`, an empty line
+    and `ALLOW 1` at once. The server gave `ERR unknown` and hung up, and the allowance stayed.
