@@ -1084,3 +1084,31 @@ test "when callers disable and enable a module at once, it ends up as the last e
       | ("disabled module=A.m1, enabled module=A.m1", "OK 1\nA.m1 connected bus=42 kw=60")
   })
 }
+
+const in_force = "ERR in_force a cap of that name holds now, so use another name, or UNCAP it first"
+
+test "booking the next cut under the same name is refused, and doesn't lift the one in force" {
+  with_options(["--cabinets=1", "--site-kw=240"], () => {
+    given(["PLUG 7 A1 20", "CAP grid 19:00 23:00 30", "ADVANCE 1m"])
+    expect send("watcher", "WATCH") == "OK"
+    expect_replies([
+      ("CAP grid 02:00 04:00 30", in_force),
+      ("CAPS", "OK 1 / grid active from=1/20:00:00 until=1/23:00:00 kw=30"),
+      ("SITE", "OK time=1/20:01:00 draw=30 allowance=30 limit=240 buses=1 uncapped=240"),
+    ])
+    expect receive("watcher").is_empty()
+  })
+}
+
+test "a cap that holds is kept, daily or not, even while something else keeps the allowance lower" {
+  with_options(["--cabinets=1"], () => {
+    given(["CAP grid 19:00 23:00 600{each("", " daily")}"])
+    given([each("ALLOW 10", "CAP deep 19:00 23:30 10")])
+    before = ask("CAPS")
+    for terms in ["20:01 23:00 0", "23:00 01:00 600 daily", "19:00 20:00 5"] {
+      expect ask("CAP grid {terms}") == in_force
+    }
+
+    expect ask("CAPS") == before
+  })
+}
