@@ -58,6 +58,9 @@ pub type Depot {
   // Only the clock and a request about a cap change the caps.
   claim every method except [step, book_cap, remove_cap, replace_caps] { @caps == old @caps }
 
+  // Only UNCAP lifts a cap before its end. The other callers of `replace_caps` aren't let off.
+  claim every method except [remove_cap, replace_caps] { keeps_caps_in_force(old self, self) }
+
   // Only a request about a module changes which of them are in service.
   claim every method except [set_service] { has_same_service(old @cabinets, @cabinets) }
 
@@ -272,6 +275,17 @@ pub fn Depot.set_service(edit self, id: ModuleId, is_in_service: Bool) {
 
 spec fn keeps_other_caps(name: Str, before: Caps, after: Caps) -> Bool {
   every other: Text { other == name or after.get(other) == before.get(other) }
+}
+
+// Each cap that held has reached its end, or else a cap of its name holds and limits the allowance.
+spec fn keeps_caps_in_force(before: Depot, after: Depot) -> Bool {
+  every name, was in before.caps {
+    if was.from <= before.now and after.now < was.until {
+      after.caps.get(name) is some(cap)
+        and cap.from <= after.now < cap.until
+        and after.allowance <= cap.terms.kw
+    }
+  }
 }
 
 // No bus has changed. A new allowance has been shared out, and otherwise no module has changed.

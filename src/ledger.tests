@@ -133,6 +133,9 @@ pub fn Ledger.cap(edit self, booking: Booking) -> Text {
   var full_from = until
   while hours_and_minutes(full_from + 86_400) != booking.first { full_from -= 60 }
 
+  is_holding = @caps.any(cap => cap.booking.name == booking.name and cap.from <= @now)
+  if is_holding and full_from > @now { return "ERR in_force" }
+
   from = if full_from > @now { full_from } else { @now }
   @caps = others + [Booked { booking, from, until, full_from }]
   if @update_allowance() { @share_allowance() }
