@@ -20,6 +20,8 @@ None. The owner has decided the six that were here, and they're the first of the
 8. When no cap holds, the allowance is ALLOW's latest number, or the site's limit before any.
 9. A disabled module gives no power until it's enabled, whatever else is sent.
 10. Only DISABLE and ENABLE change which modules are in service, and only the one that they name.
+11. A cap that holds stays in force until its end, unless UNCAP removes it or a cap of the same name
+    takes over in that very moment.
 
 ## Other rules
 ### Decided by the owner
@@ -43,11 +45,12 @@ None. The owner has decided the six that were here, and they're the first of the
   begins the last time before that when the clock shows its first, or at once if that isn't in the
   future. It holds at its beginning, and no longer at its end.
 - A cap that has ended is gone. A daily one is booked again a day later, for the full hours typed.
-- CAP with a name in use replaces that cap, with no uncapped moment between. There can be 100 caps.
+- CAP with a name in use replaces that cap, unless that one holds and the new one wouldn't begin at
+  once. There can be 100 caps.
 - TRY adds its cap to all that are booked, even to 100, and replaces none of them.
-- A CAP or a TRY is refused for `args`, `bad`, `over_limit` or `too_many`, in that order. Over
-  1,000,000 kW is `over_limit` too, though ALLOW calls it `bad`. A number too long for 64 bits is
-  `bad`, as it is everywhere.
+- A CAP is refused for `args`, `bad`, `over_limit`, `too_many` or `in_force`, in that order, and a
+  TRY for the first three. Over 1,000,000 kW is `over_limit` too, though ALLOW calls it `bad`. A
+  number too long for 64 bits is `bad`, as it is everywhere.
 - Watchers get an `allowance` event when the one in force changes, and only then.
 
 ### Modules out of service

@@ -53,7 +53,7 @@ a command, or is over 1,024 bytes, closes the connection.
 | `DEPART bus HH:MM` | Has the bus leave when the clock next shows that time. |
 | `UNPLUG bus` | Has the bus leave now. |
 | `ALLOW kW` | Sets the site's allowance, from 0 up to `--site-kw`. The draw follows at once. It can't lift a cap. |
-| `CAP name HH:MM HH:MM kW [daily]` | Books a cap from the first time until the second, in place of any of that name. |
+| `CAP name HH:MM HH:MM kW [daily]` | Books a cap from the first time until the second, in place of any of that name. One that holds can only be replaced by one that begins at once. |
 | `UNCAP name` | Removes a cap, begun or not, with its repeats. |
 | `CAPS` | Lists the caps, each `active` or `booked`, by when they begin and then by name. |
 | `TRY HH:MM HH:MM kW [daily]` | Gives what SHORT would if that cap were added now, and changes nothing. |
@@ -107,6 +107,10 @@ time. If the clock is already within its hours, it begins at once: at 20:00, `CA
 is for tonight, and never for tomorrow. A cap is gone when it ends, unless it's `daily`, and then it
 comes back each day for its full hours.
 
+If a cap holds, a CAP of its name that wouldn't begin at once is refused as `ERR in_force`, whatever
+their kW. Use another name, or UNCAP it first. One that begins at once takes over, even if it's
+higher or shorter, and a cap that's only booked can be replaced by any.
+
 There can be 100 caps, each from 0 kW up to `--site-kw`. Their names are formed like those of buses,
 and are separate from them.
 
@@ -158,8 +162,11 @@ whole modules to cover what its battery accepts, from when it passes its checks 
 - The site never draws more than a booked cap, from the cap's first time until its second.
 - A cap stays as it was booked until the clock next shows its second time, unless a CAP or an UNCAP
   names it. Then it's gone, or if it's daily, booked for the same hours a day later.
-- Any cap up to the limit is accepted, unless its name is new and there are 100 already. Any cap
-  that's booked can be removed. A refusal changes nothing.
+- A cap that holds stays in force until its end, unless UNCAP removes it or a cap of the same name
+  takes over in that very moment.
+- Any cap up to the limit is accepted, unless its name is new and there are 100 already, or the cap
+  of its name holds and the new one wouldn't yet. Any cap that's booked can be removed. A refusal
+  changes nothing.
 - Booking or removing a cap changes no other cap and no bus, and moves no switch. If the allowance
   stays the same, so does each module's power.
 

@@ -301,10 +301,14 @@ spec fn has_followed_allowance(before: Depot, after: Depot) -> Bool {
   }
 }
 
-// This replaces any cap of the same name.
+// This replaces any cap of the same name, but one that holds only by one that begins at once.
 pub fn Depot.book_cap(edit self, name: Name, terms: Terms) {
   claim succeeds
-    == (terms.kw <= @layout.site_kw and ((old @caps).has(name) or old @caps.size < 100))
+    == (terms.kw <= @layout.site_kw and match (old @caps).get(name) {
+      some(was) => caps.is_in_hours(terms, @now) or not caps.is_in_hours(was.terms, @now)
+      none => old @caps.size < 100
+    })
+
   claim if succeeds {
     @caps.get(name) is some(cap) and cap.terms == terms and cap.from >= @now
   } else {
@@ -315,6 +319,10 @@ pub fn Depot.book_cap(edit self, name: Name, terms: Terms) {
 
   booked = @caps_with(name, terms)
   if @caps.size >= max_caps and not @caps.has(name) { fail Rejection.too_many }
+  if @caps.get(name) is some(was) and was.holds(@now) and not booked[name].holds(@now) {
+    fail Rejection.in_force
+  }
+
   @replace_caps(booked)
 }
 

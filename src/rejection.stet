@@ -10,6 +10,7 @@ pub table Rejection | explanation: Str {
   leaving           | "the bus is already leaving"
   over_limit        | "that's more than the site's grid connection can carry"
   too_many          | "there's no room for another cap"
+  in_force          | "a cap of that name holds now, so use another name, or UNCAP it first"
   no_cap            | "no cap of that name is booked"
   no_module         | "the depot has no such module"
   interrupted       | "the server stopped before it had finished"
