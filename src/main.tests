@@ -111,12 +111,49 @@ test "a line that isn't a command closes the connection, and the lines after it 
   })
 }
 
-test "a blank line isn't a command, and nor is one in lower case or one that isn't text" {
+test "a line in lower case isn't a command, and nor is one that isn't text" {
   with_server(() => {
     not_text: List<u8> = [0xff, '\n']
-    reply = write_bytes("stranger", each("\n".bytes, "site\n".bytes, not_text[..]), 1s)
+    reply = write_bytes("stranger", each("site\n".bytes, not_text[..]), 1s)
     expect reply.bytes() == "ERR unknown that isn't a command\n"
     expect reply.is_closed()
+  })
+}
+
+test "a blank line gets no reply, and the requests behind it are run" {
+  with_server(() => {
+    expect ask("SITE\n\nALLOW 1").lines()
+      == ["OK time=1/20:00:00 draw=0 allowance=600 limit=600 buses=0", "OK draw=0"]
+    expect ask("SITE").contains(" allowance=1 ")
+  })
+}
+
+test "only spaces and tabs are blank, so a line with other white space closes the connection" {
+  with_server(() => {
+    line = each("\r\r", " \r ", "\u{b}", "\u{c}", "\u{a0}", "\u{feff}")
+    reply = write_bytes("stranger", "{line}\nALLOW 1\n", 1s)
+    expect reply.bytes() == "ERR unknown that isn't a command\n"
+    expect reply.is_closed()
+  })
+}
+
+test "a blank line may have 1,024 bytes, and one more closes the connection" {
+  with_server(() => {
+    given([each("SITE", "WATCH")])
+    ending = each("\n", "\r\n")
+    expect ask("{" ".repeat(1_024)}{ending}STATUS") == "OK 0"
+    reply = write_bytes("caller", "{" ".repeat(1_025)}{ending}STATUS\n", 1s)
+    expect reply.bytes() == "ERR too_long a line can have 1024 bytes\n"
+    expect reply.is_closed()
+  })
+}
+
+test "a watcher that has sent a blank line can stay silent for long, and its events go on" {
+  with_server(() => {
+    expect send("watcher", "WATCH\n") == "OK"
+    wait(1h)
+    given(["ALLOW 5"])
+    expect receive("watcher") == ["EVENT 1 1/20:00:00 allowance kw=5"]
   })
 }
 
