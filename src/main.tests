@@ -1149,3 +1149,54 @@ test "a cap that holds is kept, daily or not, even while something else keeps th
     expect ask("CAPS") == before
   })
 }
+
+// There's one for each way that a connection deals with a line.
+table Sample | line: Str {
+  plug       | "PLUG 42 A1 20"
+  allow      | " \tALLOW 5 "
+  status     | "STATUS"
+  short      | "SHORT"
+  advance    | "ADVANCE 40s"
+  watch      | "WATCH"
+  catch_up   | "WATCH 1"
+  refused    | "ALLOW"
+  unknown    | "site"
+}
+
+data Blank { tabs: List<Bool>, has_crlf: Bool } where tabs.size <= 1_024
+type Gap = List<Blank> where it.size <= 3
+type Script = List<(Gap, Sample)> where it.size <= 8
+
+fn text_of(gap: Gap) -> Text {
+  var text = ""
+  for blank in gap {
+    for is_tab in blank.tabs {
+      text.add(if is_tab { "\t" } else { " " })
+    }
+
+    text.add(if blank.has_crlf { "\r\n" } else { "\n" })
+  }
+
+  text
+}
+
+// Returns all that a caller gets for sending this at once, and all that another can then find out.
+fn outcome_of(text: Str) -> (Text, Bool, Text) {
+  reply = write_bytes("caller", text, 1s)
+  seen = send("onlooker", "SITE\nSTATUS\nMODULES\nWATCH 1")
+  for connection in ["caller", "onlooker"] { scenarios.close(connection) }
+  (reply.bytes().utf8_lossy(), reply.is_closed(), seen)
+}
+
+test "blank lines among any requests change no reply, no event and nothing in the depot" (
+  script: Script,
+  last_gap: Gap,
+) {
+  with_options(["--cabinets=1"], () => {
+    plain = outcome_of(script.map(((_, sample)) => "{sample.line}\n").join(""))
+    send_sigterm()
+    scenarios.start([])
+    spaced = script.map(((gap, sample)) => "{text_of(gap)}{sample.line}\n").join("")
+    expect outcome_of(spaced + text_of(last_gap)) == plain
+  })
+}
