@@ -22,6 +22,7 @@ None. The owner has decided the six that were here, and they're the first of the
 10. Only DISABLE and ENABLE change which modules are in service, and only the one that they name.
 11. A cap that holds stays in force until its end, unless UNCAP removes it or a cap of the same name
     takes over in that very moment.
+12. Adding blank lines between requests changes no reply, no event and nothing in the depot.
 
 ## Other rules
 ### Decided by the owner
@@ -90,7 +91,8 @@ None. The owner has decided the six that were here, and they're the first of the
 - Within a step, a bus's `passed` comes before any module is `switched` onto it, and its `left`
   comes after the last is switched off it. A bus that arrives at its target has no `ready` event.
 - A caller that's silent for ten minutes is disconnected, unless it's watching and hasn't begun a
-  line. So is one that reads nothing for a minute while the server waits to send it more.
+  line. So is one that reads nothing for a minute while the server waits to send it more. A blank
+  line breaks the silence, as a request does.
 - A caller may send many requests at once, and no reply waits for a later SHORT, TRY or ADVANCE. If
   it closes the connection without reading the replies, requests that haven't run may be dropped.
 - Other callers can act while an ADVANCE is under way, and two at once add up. A watcher gets the

@@ -44,8 +44,9 @@ Connect with any line client, such as `nc 127.0.0.1 7000`. The lines after `>` a
 
 ## The protocol
 A request is one line of words. The reply is `OK …` or `ERR word explanation`, and a listing is
-`OK n` followed by n lines. A time such as `2/05:30:00` is half past five on day 2. A line that isn't
-a command, or is over 1,024 bytes, closes the connection.
+`OK n` followed by n lines. A time such as `2/05:30:00` is half past five on day 2. A line that's
+empty, or has only spaces and tabs, is skipped with no reply. Any other that isn't a command, such as
+one in lower case, closes the connection. So does a line over 1,024 bytes, even a blank one.
 
 | Request | What it does |
 |-|-|
@@ -221,6 +222,7 @@ whole modules to cover what its battery accepts, from when it passes its checks 
 - Who wins a tie, and that no module moves without need.
 - The replies, the refusals and the events. Generated nights compare them with a plain model,
   src/ledger.tests, which takes only the positions of the switches from the server.
+- That blank lines among requests change no reply, no event and nothing in the depot.
 - The options, the pace of the clock, the timeouts, and callers who act at once, on a simulated
   network.
 - Turning a caller away when the server is full, and a SHORT, TRY or ADVANCE that's interrupted.

@@ -191,10 +191,11 @@ test "a caller that's silent for ten minutes is disconnected" {
   })
 }
 
-test "each request gives a caller another ten minutes" {
+test "each request or blank line gives a caller another ten minutes" {
   with_server(() => {
+    is_blank = each(false, true)
     for _ in 0..3 {
-      given(["SITE"])
+      if is_blank { _ = write_bytes("caller", "\n", 1s) } else { given(["SITE"]) }
       wait(595s)
       expect is_connected("caller")
     }

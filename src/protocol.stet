@@ -25,6 +25,9 @@ pub type Request =
   | watch(from: Int?)
   | advance(steps: Int)
 
+// Other white space, such as a form feed, doesn't count.
+pub fn is_blank(line: [u8]) -> Bool { line.all(byte => byte is ' ' | '\t') }
+
 pub fn parse(line: [u8]) -> Request {
   claim if succeeds and result is :allow(kw) {
     line.word_list() is [command, number] and command == "ALLOW" and number.parse_digits(10) == kw

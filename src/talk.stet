@@ -25,6 +25,8 @@ pub fn handle_connection(edit connection: listener.Connection) {
   var next_event: Int? = none  // Once the caller is watching, this is the first that it hasn't had.
   loop {
     line = next_line(edit connection, edit next_event)
+    if protocol.is_blank(line) { continue }
+
     reply = {
       request = protocol.parse(line)
 
