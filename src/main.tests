@@ -1201,3 +1201,28 @@ test "blank lines among any requests change no reply, no event and nothing in th
     expect outcome_of(spaced + text_of(last_gap)) == plain
   })
 }
+
+test "EVENT is refused wherever a bus or a cap is named" {
+  with_server(() => {
+    for request in [
+      "PLUG EVENT A1 20",
+      "DEPART EVENT 06:00",
+      "UNPLUG EVENT",
+      "STATUS EVENT",
+      "CAP EVENT 04:00 05:00 30",
+      "CAP EVENT 04:00 05:00 1000001 daily",
+      "UNCAP EVENT",
+    ] {
+      expect ask(request) == "ERR bad a value is malformed or out of range"
+    }
+
+    expect_replies([("STATUS", "OK 0"), ("CAPS", "OK 0")])
+  })
+}
+
+test "a name that's only like EVENT is accepted" {
+  with_server(() => {
+    name = each("Event", "event", "EVEN", "EVENTS", "EVENT-1", "PREVENT")
+    given(["PLUG {name} A1 20", "CAP {name} 04:00 05:00 30"])
+  })
+}
