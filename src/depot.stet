@@ -36,6 +36,7 @@ pub type Depot {
   }
 
   claim @now >= 0 and every _, cap in @caps { caps.is_up_to_date(cap, @now) }
+  claim has_valid_names(@caps)
 
   // No cabinet goes by a deal that's five minutes old.
   claim every each in @cabinets { cabinet.has_recent_deal(each, @now) }
@@ -273,6 +274,10 @@ pub fn Depot.set_service(edit self, id: ModuleId, is_in_service: Bool) {
   share_allowance(edit @cabinets, @allowance, @layout.cabinet_kw(), @now)
 }
 
+spec fn has_valid_names(booked: Caps) -> Bool {
+  every name, _ in booked { name == trial_name or Name.of(name) is not none }
+}
+
 spec fn keeps_other_caps(name: Str, before: Caps, after: Caps) -> Bool {
   every other: Text { other == name or after.get(other) == before.get(other) }
 }
@@ -353,6 +358,7 @@ fn Depot.caps_with(self, name: Str, terms: Terms) -> Caps {
 // If this changes the allowance, the draw follows at once.
 fn Depot.replace_caps(edit self, take booked: Caps) {
   proved require every _, cap in booked { caps.is_up_to_date(cap, @now) }
+  proved require has_valid_names(booked)
   claim identical(@caps, old booked) and has_followed_allowance(old self, self)
 
   @caps = booked

@@ -1226,3 +1226,35 @@ test "a name that's only like EVENT is accepted" {
     given(["PLUG {name} A1 20", "CAP {name} 04:00 05:00 30"])
   })
 }
+
+// Returns all that a watcher gets as it gives a bus and a cap this name, and asks for each listing.
+fn lines_about(name: Str) -> List<Text> {
+  requests: List<Text> = [
+    "WATCH",
+    "PLUG {name} A1 20",
+    "DEPART {name} 21:00",
+    "CAP {name} 04:00 05:00 30",
+    "STATUS",
+    "STATUS {name}",
+    "SHORT",
+    "TRY 04:00 05:00 0",
+    "CAPS",
+    "ADVANCE 30s",
+    "MODULES",
+    "UNCAP {name}",
+    "UNPLUG {name}",
+    "ADVANCE 10s",
+  ]
+  ask(requests.join("\n")).lines().map(line => copy line)
+}
+
+test "only events begin with EVENT, whichever of the server's own words is used as a name" {
+  with_options(["--cabinets=1", "--modules=1"], () => {
+    var lines = lines_about("42")
+    words = Set.of(lines.join(" ").words().map(word => copy word))
+    for word in words { lines.append(lines_about(word)) }
+
+    events = send("other", "WATCH 1").lines()[1..].map(line => copy line)
+    expect lines.filter(line => line.words().first() == "EVENT") == events
+  })
+}

@@ -10,6 +10,9 @@ import ./rejection { Rejection }
 import ./times { Time }
 
 fn listing(lines: [Text]) -> Text {
+  // A watcher tells events from replies by their first word.
+  proved require every line in lines { not line.starts_with("EVENT ") }
+
   var reply = "OK {lines.size}"
   for line in lines { reply.add("\n{line}") }
   reply
@@ -22,19 +25,21 @@ pub fn status(depot: Depot, only: Name?) -> Text {
 }
 
 fn bus_line(depot: Depot, place: Place) -> Text {
+  claim not result.starts_with("EVENT ")
+
   bus = depot.bus_at(place)
   cabinet = depot.cabinets[place.cabinet]
   kw = power_on(cabinet.modules, place.cable)
   spare = bus.time_to_spare(depot.now, depot.layout.cabinet_kw())
   fields: List<Text> = [
-    "{bus.name} {place.label()} {activity(bus, kw, depot.now)}",
+    "{place.label()} {activity(bus, kw, depot.now)}",
     charge_fields(bus.battery),
     "kw={kw} accepts={bus.battery.accepts()}",
     "modules={cabinet.modules.count(each => each.cable == place.cable)}",
     departure_field(bus),
     "spare={spare.map(seconds => "{seconds.floor_div(times.minute)}m") else "-"}",
   ]
-  fields.join(" ")
+  "{bus.name} {fields.join(" ")}"
 }
 
 fn charge_fields(battery: Battery) -> Text {
