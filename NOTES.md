@@ -23,6 +23,7 @@ None. The owner has decided the six that were here, and they're the first of the
 11. A cap that holds stays in force until its end, unless UNCAP removes it or a cap of the same name
     takes over in that very moment.
 12. Adding blank lines between requests changes no reply, no event and nothing in the depot.
+13. Every line that the server sends with the first word `EVENT` is an event.
 
 ## Other rules
 ### Decided by the owner

@@ -67,7 +67,8 @@ one in lower case, closes the connection. So does a line over 1,024 bytes, even 
 | `WATCH [n]` | Sends `EVENT n time kind …` lines between replies, from now on or from event n. |
 | `ADVANCE span` | Moves the clock on by a span such as `30s`, `5m` or `8h`: a multiple of ten seconds, up to a day. |
 
-A bus's name has up to 32 letters, digits and dashes, and doesn't begin with a dash. PLUG's keys are:
+A bus's name has up to 32 letters, digits and dashes, and doesn't begin with a dash. It can't be
+exactly `EVENT`, as only events have that first word. PLUG's keys are:
 
 | Key | Meaning | Default | Range |
 |-|-|-|-|
@@ -205,10 +206,13 @@ whole modules to cover what its battery accepts, from when it passes its checks 
 - A bus with a new name is accepted on any free cable, and a departure for any bus that isn't
   leaving yet. Neither changes another cable, or any module before the next step.
 
+**Listings**
+- No entry in a listing begins as an event does, with `EVENT` and a space.
+
 **Where the proofs stop**
-- They cover what the depot does with a request, and not the way there or back. It's only tested
-  that a line becomes the right request, with the right module, bus, time and numbers, that the
-  options reach the depot, and that a reply or an event says what the depot holds.
+- Apart from that, they cover what the depot does with a request, and not the way there or back.
+  It's only tested that a line becomes the right request, with the right module, bus, time and
+  numbers, that the options reach the depot, and that a reply or an event says what the depot holds.
 - The rules about what may change cover the depot's methods. They wouldn't see new code that
   replaced the whole depot.
 - It isn't proved that nothing panics. Indexes and arithmetic that aren't proved are checked at run
@@ -223,6 +227,7 @@ whole modules to cover what its battery accepts, from when it passes its checks 
 - The replies, the refusals and the events. Generated nights compare them with a plain model,
   src/ledger.tests, which takes only the positions of the switches from the server.
 - That blank lines among requests change no reply, no event and nothing in the depot.
+- That no other line of a reply has the first word `EVENT`.
 - The options, the pace of the clock, the timeouts, and callers who act at once, on a simulated
   network.
 - Turning a caller away when the server is full, and a SHORT, TRY or ADVANCE that's interrupted.

@@ -6,10 +6,12 @@ import ./times { Time }
 
 pub type Name = Text where is_name(it)
 
-// Replies use a dash to mean no bus, so a name can't begin with one.
+// Replies use a dash to mean no bus, so a name can't begin with one. A listing's lines begin with
+// names, and mustn't pass for events.
 fn is_name(text: Str) -> Bool {
   1 <= text.size <= 32
     and text[0] != '-'
+    and text != "EVENT"
     and text.bytes.all(c => c is 'a'..='z' | 'A'..='Z' | '0'..='9' | '-')
 }
 
