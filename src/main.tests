@@ -1258,3 +1258,96 @@ test "only events begin with EVENT, whichever of the server's own words is used 
     expect lines.filter(line => line.words().first() == "EVENT") == events
   })
 }
+
+test "a night with a cut that stays, blank lines and the name EVENT" {
+  with_options(["--cabinets=1", "--site-kw=240"], () => {
+    // This is how the night with modules out of service ends.
+    given(["ADVANCE 24h", "ADVANCE 272m"])
+    for number in 1..=4 { given(["DISABLE A.m{number}"]) }
+    given(["PLUG 8 A1 50", "DEPART 8 06:00", "PLUG 9 A2 50", "DEPART 9 03:00", "ADVANCE 1m"])
+    given(["ENABLE A.m3", "ADVANCE 20s"])
+
+    // The cut stays.
+    expect_replies([
+      ("CAP grid 00:00 03:00 30", "OK from=3/00:33:20 until=3/03:00:00 draw=30"),
+      ("CAP grid 04:00 05:00 30", in_force),
+      ("CAP grid 00:34 03:00 30 daily", in_force),
+      (
+        "CAP grid 04:00 05:00 241",
+        "ERR over_limit that's more than the site's grid connection can carry",
+      ),
+      ("CAPS", "OK 1 / grid active from=3/00:33:20 until=3/03:00:00 kw=30"),
+      ("SITE", "OK time=3/00:33:20 draw=30 allowance=30 limit=240 buses=2 uncapped=240"),
+    ])
+
+    // Replacing still works.
+    expect_replies([
+      ("CAP grid 00:33 01:00 45 daily", "OK from=3/00:33:20 until=3/01:00:00 draw=45"),
+      ("CAP next 04:00 05:00 20", "OK from=3/04:00:00 until=3/05:00:00 draw=45"),
+      ("CAP next 01:00 02:00 20", "OK from=3/01:00:00 until=3/02:00:00 draw=45"),
+    ])
+
+    // A cap's last and first moments.
+    given(["ADVANCE 1590s"])
+    expect_replies([
+      ("CAP grid 04:00 05:00 30", in_force),
+      ("ADVANCE 10s", "OK time=3/01:00:00"),
+      ("CAP grid 04:00 05:00 30", "OK from=3/04:00:00 until=3/05:00:00 draw=20"),
+      ("CAP next 04:00 05:00 20", in_force),
+    ])
+
+    // Lifting it on purpose.
+    expect_replies([
+      ("UNCAP next", "OK draw=60"),
+      ("CAP next 04:00 05:00 20", "OK from=3/04:00:00 until=3/05:00:00 draw=60"),
+    ])
+
+    // Blank lines.
+    expect ask("SITE\n\n  \t\r\nALLOW 1").lines()
+      == ["OK time=3/01:00:00 draw=60 allowance=240 limit=240 buses=2", "OK draw=1"]
+
+    // A watcher, and a stranger.
+    expect write_bytes("watcher", "\nWATCH\n\n", 1s).bytes() == "OK\n"
+    expect ask("ALLOW 2") == "OK draw=2"
+    expect receive("watcher") is [event] and event.ends_with(" 3/01:00:00 allowance kw=2")
+    reply = write_bytes("stranger", "\nPOST / HTTP/1.1\n\nALLOW 240\n", 1s)
+    expect reply.bytes() == "ERR unknown that isn't a command\n"
+    expect reply.is_closed()
+    expect ask("SITE").contains(" allowance=2 ")
+
+    // The name.
+    bad = "ERR bad a value is malformed or out of range"
+    expect_replies([
+      ("PLUG EVENT A3 20", bad),
+      ("CAP EVENT 04:00 05:00 30", bad),
+      ("STATUS EVENT", bad),
+      ("UNCAP EVENT", bad),
+      ("PLUG Event A4 20", "OK"),
+      ("CAP EVENTS 04:00 05:00 30", "OK from=3/04:00:00 until=3/05:00:00 draw=2"),
+    ])
+  })
+}
+
+test "when two callers book a name at once, the cap that begins now is never the one that's lost" {
+  with_options(["--cabinets=1"], () => {
+    requests = ["CAP grid 19:00 23:00 30", "CAP grid 02:00 04:00 30"]
+    replies = simulate(only: [], () => tasks.map_index(2, i => send("c{i}", requests[i])))
+    expect replies[0] == "OK from=1/20:00:00 until=1/23:00:00 draw=0"
+    expect replies[1] == in_force or replies[1] == "OK from=2/02:00:00 until=2/04:00:00 draw=0"
+    expect ask("CAPS") == "OK 1\ngrid active from=1/20:00:00 until=1/23:00:00 kw=30"
+  })
+}
+
+test "a cap that's put off just as another caller's ADVANCE begins it never begins, or else stays" {
+  with_options(["--cabinets=1"], () => {
+    given(["CAP grid 20:01 23:00 30", "ADVANCE 50s"])
+    requests = ["CAP grid 02:00 04:00 30", "ADVANCE 10s"]
+    replies = simulate(only: [], () => tasks.map_index(2, i => send("c{i}", requests[i])))
+    history = send("watcher", "WATCH 1")
+    if replies[0] == in_force {
+      expect history == "OK\nEVENT 1 1/20:01:00 allowance kw=30"
+    } else {
+      expect replies[0] == "OK from=2/02:00:00 until=2/04:00:00 draw=0" and history == "OK"
+    }
+  })
+}

@@ -69,6 +69,12 @@ fn book_caps(edit caller: Caller) {
   }
 }
 
+// Cap 19 holds at 20:00, and there's no room for another.
+fn check_cap_stays(edit caller: Caller) {
+  caller.socket.add("CAP {19.zero_pad(32)} 02:00 04:00 0\n".bytes)
+  if not caller.next_line().starts_with("ERR in_force ") { panic("a cap that holds wasn't kept") }
+}
+
 // The first cabinet loses all of its modules, and each of the others loses two.
 fn disable_modules(edit caller: Caller) {
   for cabinet in 0..cabinets {
@@ -110,6 +116,12 @@ fn check_prompt_replies(port: net.Port) {
   }
 }
 
+fn check_blank_lines(port: net.Port) {
+  gap = "\n".repeat(100_000) + "{" \t".repeat(512)}\r\n".repeat(1_000)
+  var caller = Caller(port)
+  for request in ["WATCH", "SITE"] { _ = caller.ask("{gap}{request}") }
+}
+
 fn main() {
   program = Env.get("PROGRAM") else panic("PROGRAM isn't set")
   port = settings.port("PORT") else panic("PORT isn't set")
@@ -130,6 +142,7 @@ fn main() {
   // The caps that these try are above the allowance, so they make no difference.
   var planner = Caller(port)
   book_caps(edit planner)
+  check_cap_stays(edit planner)
   play_day(port, ["SHORT", "SHORT", "TRY 22:00 01:00 18000", "TRY 19:00 21:00 18000 daily"])
   if planner.list("CAPS").size != 50 { panic("the daily caps aren't the ones that are left") }
 
@@ -138,6 +151,7 @@ fn main() {
   disabled = planner.list("MODULES").count(line => line.ends_with(" disabled bus=- kw=0"))
   if disabled != 12 + 2 * (cabinets - 1) { panic("{disabled} modules are disabled") }
 
+  check_blank_lines(port)
   check_prompt_replies(port)
 
   // On Windows, :term is a kill.
