@@ -1,7 +1,7 @@
 # Notes
 
 ## Open questions
-None. The owner has decided the six that were here, and they're the first of the other rules.
+None.
 
 ## Rules that must always hold
 1. A module feeds at most one bus, and is never switched while current flows through it.
@@ -29,9 +29,9 @@ None. The owner has decided the six that were here, and they're the first of the
 ### Decided by the owner
 - A cabinet deals out its modules whenever a bus's needs or departure change, or it's down to the
   twenty seconds that a handover takes, or a module is disabled or enabled, and otherwise every five
-  minutes. A bus that overtakes another between deals waits for the next one if it has the time.
-  Close rivals lose up to twenty seconds in every five minutes to switching, even if that leaves one
-  short.
+  minutes. A bus that overtakes another between deals waits for the next one if it has the time, or
+  if neither has more than twenty seconds to spare. Close rivals lose up to twenty seconds in every
+  five minutes to switching, even if that leaves one short.
 - A bus that can't make it still comes first, even if a second bus then leaves short.
 - A bus leaves by itself at its departure time, full or not.
 - The depot and its caps are kept only in memory. A restart gives an empty depot with no caps,
@@ -39,6 +39,10 @@ None. The owner has decided the six that were here, and they're the first of the
 - Anyone who can reach the address may do anything, such as raise the allowance or remove a cap.
 - Time to spare ignores the allowance, the caps, the checks, the other buses and which modules are
   disabled, so even a bus that has failed its checks shows one. SHORT takes them all into account.
+- A bus with no departure is never listed as short, even if it has failed its checks.
+- DISABLE's `OK` means that the module gives no power, and not yet that it's off its bus.
+- A cap whose hours include the present begins at once, even if it was meant for tomorrow.
+- The limits that README.md lists stay as they are.
 
 ### Caps
 - The allowance is the lowest of ALLOW's number and every cap that holds. Only ALLOW changes that
@@ -49,7 +53,7 @@ None. The owner has decided the six that were here, and they're the first of the
 - A cap that has ended is gone. A daily one is booked again a day later, for the full hours typed.
 - CAP with a name in use replaces that cap, unless that one holds and the new one wouldn't begin at
   once. There can be 100 caps.
-- TRY adds its cap to all that are booked, even to 100, and replaces none of them.
+- TRY adds its cap to all that are booked, even to 100.
 - A CAP is refused for `args`, `bad`, `over_limit`, `too_many` or `in_force`, in that order, and a
   TRY for the first three. Over 1,000,000 kW is `over_limit` too, though ALLOW calls it `bad`. A
   number too long for 64 bits is `bad`, as it is everywhere.
@@ -78,14 +82,14 @@ None. The owner has decided the six that were here, and they're the first of the
   quarter, each rounded up to a whole kW. It goes by the charge at the start of a step. Nothing is
   lost as heat.
 - A bus asks for enough whole modules to cover what it accepts, even if it uses little of the last.
-- A bus with no departure comes after all that have one, and is never listed as short.
+- A bus with no departure comes after all that have one.
 - In a tie for a module, the bus that has it keeps it, and a free one goes to the lower cable.
 - A module in use rests for one step before its switch moves, and for one after.
 - The allowance is shared out at every step, least time to spare first, with ties in the order of the
   cables. So under a tight allowance, close rivals take turns from one step to the next.
 - A bus's current stops at its departure time, or at the step after UNPLUG. If it was charging, it
   leaves one step later. Once it's leaving, DEPART and UNPLUG are refused.
-- A departure is at most a day away. DEPART with the current minute means tomorrow.
+- A departure is at most a day away.
 - Percentages and minutes to spare are rounded down, and a shortfall in kWh is rounded up.
 - `progress` is sent at each tenth of a battery. The latest 100,000 events are kept, and a watcher
   that falls further behind sees a gap in their numbers.
@@ -94,7 +98,7 @@ None. The owner has decided the six that were here, and they're the first of the
 - A caller that's silent for ten minutes is disconnected, unless it's watching and hasn't begun a
   line. So is one that reads nothing for a minute while the server waits to send it more. A blank
   line breaks the silence, as a request does.
-- A caller may send many requests at once, and no reply waits for a later SHORT, TRY or ADVANCE. If
-  it closes the connection without reading the replies, requests that haven't run may be dropped.
+- A caller may send many requests at once, and no reply waits for a later SHORT, TRY or ADVANCE. Its
+  replies and events may wait for the other lines that it has already sent, blank ones included.
 - Other callers can act while an ADVANCE is under way, and two at once add up. A watcher gets the
   events of its own ADVANCE after the reply.

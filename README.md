@@ -145,6 +145,13 @@ A module is never switched while current flows, so one that's on a bus stays the
 until the next step. It's only off the bus once MODULES lists it as `disabled`. Disabling or enabling
 a module that's so already changes nothing, and sends no event.
 
+### Limits
+- A request only surely counts once its `OK` has been read. If a caller hangs up sooner, requests
+  that haven't run may be dropped.
+- DEPART with the current minute means tomorrow, so check the day in its reply.
+- TRY replaces no cap, so it can't forecast easing one.
+- Event numbers begin again at 1 after a restart, and nothing tells a watcher that there was one.
+
 ## What's proved
 These hold for every shape of depot, after any requests and steps of the clock. A *step* is ten
 seconds. In a *deal*, a cabinet decides which bus each module should feed. A bus *needs* enough

@@ -1,4 +1,7 @@
 # Reviews
+The owner has decided all thirteen points below, which describe the program as it was reviewed.
+Points 6 and 7 are fixed, as is the blank line in 13. The others stay as they are, and are in
+NOTES.md or README.md.
 
 ## 2027-01-07, after DISABLE and ENABLE
 **No bug found.** All of this was on the built server.
@@ -15,7 +18,7 @@
 - A caller that floods or stops reading, 3,000 watchers that hang up, two ADVANCEs at once, a
   shutdown during one, and a restart. I didn't wait out the ten-minute timeout.
 
-### For the owner to decide
+### Points that the owner has since decided
 Each of these follows the rules as they're written, and most were chosen, but each could hurt.
 The examples use `--cabinets 1 --site-kw 240 --speed 0`.
 
@@ -59,7 +62,7 @@ The examples use `--cabinets 1 --site-kw 240 --speed 0`.
 - Each command as a connection's first line, HTTP and TLS strangers, a caller that closes only its
   sending side, and a server that's full of watchers, which says `ERR full` until they go.
 
-### For the owner to decide
+### Points that the owner has since decided
 These go on from the six above. Each follows the written rules, and you chose most of them, so this
 is what they can cost. Each example starts anew with `--cabinets 1 --site-kw 240 --speed 0`.
 
