@@ -234,7 +234,8 @@ whole modules to cover what its battery accepts, from when it passes its checks 
 - The replies, the refusals and the events. Generated nights compare them with a plain model,
   src/ledger.tests, which takes only the positions of the switches from the server.
 - That blank lines among requests change no reply, no event and nothing in the depot.
-- That no other line of a reply has the first word `EVENT`.
+- That every line that a watcher gets with the first word `EVENT` is an event. The proof only covers
+  how a listing's entries begin.
 - The options, the pace of the clock, the timeouts, and callers who act at once, on a simulated
   network.
 - Turning a caller away when the server is full, and a SHORT, TRY or ADVANCE that's interrupted.
