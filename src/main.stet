@@ -33,7 +33,7 @@ claim never uses Depot.remove_cap except [talk.respond]
 claim never uses Depot.set_service except [talk.respond]
 
 // The exit code is 2 for a bad option, and 1 for any other failure.
-fn main() {
+pub fn main() {
   options = cli.read<Options>("depot")
   (address, speed) = (options.listen, options.speed)
   layout = Layout {

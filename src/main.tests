@@ -1,42 +1,12 @@
 // These tests run the real main on a simulated network and clock.
 import tasks
 import server/scenarios { checkpoint, run_command, send_sigterm, wait, write_bytes }
+import ./scenes/helpers {
+  ask, expect_replies, field_of, first_modules, given, in_force, receive, send, service_events,
+  state_of, with_options, with_server, with_server_at_speed,
+}
 
 with scenarios
-
-// Its clock only moves by ADVANCE.
-fn with_server(scenario: fn()) { with_server_at_speed(0, scenario) }
-
-fn with_server_at_speed(speed: Int, scenario: fn()) {
-  scenarios.run(main, settings: ["--listen", "127.0.0.1:8090", "--speed", "{speed}"], scenario)
-}
-
-fn with_options(options: [Text], scenario: fn()) {
-  scenarios.run(main, settings: options + ["--listen=127.0.0.1:8090", "--speed=0"], scenario)
-}
-
-// Sends a request on the named connection, which stays open, and returns the reply.
-fn send(connection: Str, request: Str) -> Text {
-  write_bytes(connection, "{request}\n", 10s).bytes().utf8_lossy().trim_end()
-}
-
-fn ask(request: Str) -> Text { send("caller", request) }
-
-// Sends requests that have to be accepted.
-fn given(requests: [Str]) {
-  for request in requests { expect ask(request).starts_with("OK") }
-}
-
-fn status_words(name: Str) -> List<Text> {
-  ask("STATUS {name}").lines()[1].words().map(word => copy word)
-}
-
-fn state_of(name: Str) -> Text { status_words(name)[2] }
-
-// Returns the value of one `key=value` in a bus's status.
-fn field_of(name: Str, key: Str) -> Text {
-  status_words(name).filter_map(word => word.strip_prefix("{key}=").map(value => copy value))[0]
-}
 
 test "every caller sees the buses that are plugged in, in the order of their cables" {
   with_server(() => {
@@ -324,9 +294,6 @@ test "a bus that's being unplugged can't be called back" {
   })
 }
 
-// Returns the lines for the first cabinet's modules.
-fn first_modules() -> List<Text> { ask("MODULES").lines()[1..5].map(line => copy line) }
-
 test "a bus gets as many whole modules as it can use, once it has passed its checks" {
   with_server(() => {
     given(["PLUG 42 A1 20 max=121", "PLUG leaky A2 20 insulation=1", "ADVANCE 20s"])
@@ -477,11 +444,6 @@ test "the clock runs by itself at the chosen speed, and the buses charge as it d
     expect field_of("42", "charge") == "60"
     expect ask("SITE").starts_with("OK time=1/21:01:")
   })
-}
-
-// Returns the lines that arrive on a connection without its asking.
-fn receive(connection: Str) -> List<Text> {
-  write_bytes(connection, "", 1s).bytes().utf8_lossy().lines().map(line => copy line)
 }
 
 test "a watcher is told what happens to a bus from its arrival to its departure" {
@@ -799,11 +761,6 @@ test "when there's no room for another cap, TRY still adds one to them all" {
   })
 }
 
-// Sends each request, and compares its reply. A slash between spaces parts the lines of a listing.
-fn expect_replies(exchanges: [(Str, Str)]) {
-  for (request, reply) in exchanges { expect ask(request) == reply.replace(" / ", "\n") }
-}
-
 test "a night with caps that are tried, booked, replaced, called off and repeated" {
   with_options(["--cabinets=1", "--site-kw=240"], () => {
     // Asking first.
@@ -1080,13 +1037,6 @@ test "a night with modules that are taken out of service and put back" {
   })
 }
 
-// Returns all the `disabled` and `enabled` events so far, without their numbers.
-fn service_events() -> List<Text> {
-  history = send("watcher", "WATCH 1")
-  changes = history.lines().filter(line => line.contains("abled module="))
-  changes.map(line => line.words().list()[2..].join(" "))
-}
-
 test "a restart puts every module back in service" {
   with_server(() => {
     given(["DISABLE A.m1"])
@@ -1122,8 +1072,6 @@ test "when callers disable and enable a module at once, it ends up as the last e
       | ("disabled module=A.m1, enabled module=A.m1", "OK 1\nA.m1 connected bus=42 kw=60")
   })
 }
-
-const in_force = "ERR in_force a cap of that name holds now, so use another name, or UNCAP it first"
 
 test "booking the next cut under the same name is refused, and doesn't lift the one in force" {
   with_options(["--cabinets=1", "--site-kw=240"], () => {
