@@ -1,9 +1,9 @@
 // These tests run the real main on a simulated network and clock.
-import tasks
 import server/scenarios { checkpoint, run_command, send_sigterm, wait, write_bytes }
 import ./scenes/helpers {
-  ask, expect_replies, field_of, first_modules, given, in_force, receive, send, service_events,
-  state_of, with_options, with_server, with_server_at_speed,
+  args, ask, ask_at_once, bad, expect_hang_up, expect_replies, field_of, first_modules, given,
+  in_force, over_limit, past_events, receive, send, state_of, too_long, unknown, with_options,
+  with_server, with_server_at_speed,
 }
 
 with scenarios
@@ -74,9 +74,7 @@ test "a refused request is told why, and changes nothing" {
 
 test "a line that isn't a command closes the connection, and the lines after it aren't run" {
   with_server(() => {
-    reply = write_bytes("stranger", "HELLO\nPLUG 42 A1 20\n", 1s)
-    expect reply.bytes() == "ERR unknown that isn't a command\n"
-    expect reply.is_closed()
+    expect_hang_up("stranger", "HELLO\nPLUG 42 A1 20\n", unknown)
     expect ask("STATUS") == "OK 0"
   })
 }
@@ -84,9 +82,7 @@ test "a line that isn't a command closes the connection, and the lines after it 
 test "a line in lower case isn't a command, and nor is one that isn't text" {
   with_server(() => {
     not_text: List<u8> = [0xff, '\n']
-    reply = write_bytes("stranger", each("site\n".bytes, not_text[..]), 1s)
-    expect reply.bytes() == "ERR unknown that isn't a command\n"
-    expect reply.is_closed()
+    expect_hang_up("stranger", each("site\n".bytes, not_text[..]), unknown)
   })
 }
 
@@ -101,9 +97,7 @@ test "a blank line gets no reply, and the requests behind it are run" {
 test "only spaces and tabs are blank, so a line with other white space closes the connection" {
   with_server(() => {
     line = each("\r\r", " \r ", "\u{b}", "\u{c}", "\u{a0}", "\u{feff}")
-    reply = write_bytes("stranger", "{line}\nALLOW 1\n", 1s)
-    expect reply.bytes() == "ERR unknown that isn't a command\n"
-    expect reply.is_closed()
+    expect_hang_up("stranger", "{line}\nALLOW 1\n", unknown)
   })
 }
 
@@ -112,9 +106,7 @@ test "a blank line may have 1,024 bytes, and one more closes the connection" {
     given([each("SITE", "WATCH")])
     ending = each("\n", "\r\n")
     expect ask("{" ".repeat(1_024)}{ending}STATUS") == "OK 0"
-    reply = write_bytes("caller", "{" ".repeat(1_025)}{ending}STATUS\n", 1s)
-    expect reply.bytes() == "ERR too_long a line can have 1024 bytes\n"
-    expect reply.is_closed()
+    expect_hang_up("caller", "{" ".repeat(1_025)}{ending}STATUS\n", too_long)
   })
 }
 
@@ -136,9 +128,7 @@ test "a line that's too long is refused" {
 test "a line may have 1,024 bytes, and one more closes the connection" {
   with_server(() => {
     expect ask("STATUS".pad_end(1_024)) == "OK 0"
-    reply = write_bytes("caller", "{"STATUS".pad_end(1_025)}\nPLUG 42 A1 20\n", 1s)
-    expect reply.bytes() == "ERR too_long a line can have 1024 bytes\n"
-    expect reply.is_closed()
+    expect_hang_up("caller", "{"STATUS".pad_end(1_025)}\nPLUG 42 A1 20\n", too_long)
     expect send("other", "STATUS") == "OK 0"
   })
 }
@@ -183,7 +173,7 @@ test "a watcher's request may arrive in pieces, with events in between" {
 
 test "when callers want the same cable at once, only one gets it" {
   with_server(() => {
-    replies = simulate(only: [], () => tasks.map_index(3, i => send("c{i}", "PLUG {i} A1 20")))
+    replies = ask_at_once(["PLUG 0 A1 20", "PLUG 1 A1 20", "PLUG 2 A1 20"])
     expect replies.count(reply => reply == "OK") == 1
     expect replies.count(reply => reply.starts_with("ERR occupied ")) == 2
   })
@@ -209,9 +199,7 @@ fn small_server() -> u8 {
 test "a full server turns a new caller away, and takes it once another has gone" {
   scenarios.run(small_server, () => {
     for watcher in ["one", "two"] { expect send(watcher, "WATCH") == "OK" }
-    reply = write_bytes("third", "ALLOW 5\n", 10s)
-    expect reply.bytes() == "ERR full the server has too many callers\n"
-    expect reply.is_closed()
+    expect_hang_up("third", "ALLOW 5\n", "ERR full the server has too many callers")
     expect send("one", "SITE").contains(" allowance=60 ")
 
     scenarios.close("two")
@@ -261,7 +249,7 @@ test "a bus fails its checks if its voltage is out of range or its insulation is
 
 test "when callers move the clock at once, no step is lost" {
   with_server(() => {
-    _ = simulate(only: [], () => tasks.map_index(3, i => send("c{i}", "ADVANCE 90m")))
+    _ = ask_at_once(["ADVANCE 90m", "ADVANCE 90m", "ADVANCE 90m"])
     expect ask("SITE").starts_with("OK time=2/00:30:00 ")
   })
 }
@@ -542,7 +530,7 @@ test "a watcher that stops reading holds nobody up, and is disconnected after a 
 test "when callers act at once, each watcher gets every event once, in the same order" {
   with_server(() => {
     for watcher in ["one", "two"] { expect send(watcher, "WATCH") == "OK" }
-    _ = simulate(only: [], () => tasks.map_index(3, i => send("c{i}", "PLUG {i} A{i + 1} 20")))
+    _ = ask_at_once(["PLUG 0 A1 20", "PLUG 1 A2 20", "PLUG 2 A3 20"])
     events = receive("one")
     expect events.map(event => event.first_bytes(8)) == ["EVENT 1 ", "EVENT 2 ", "EVENT 3 "]
     expect receive("two") == events
@@ -552,8 +540,7 @@ test "when callers act at once, each watcher gets every event once, in the same 
 test "when the allowance is lowered as the clock moves, the draw ends up within it" {
   with_server(() => {
     given(["PLUG 42 A1 20", "ADVANCE 30s"])
-    requests = ["ADVANCE 10s", "ALLOW 25", "ADVANCE 10s"]
-    _ = simulate(only: [], () => tasks.map_index(3, i => send("c{i}", requests[i])))
+    _ = ask_at_once(["ADVANCE 10s", "ALLOW 25", "ADVANCE 10s"])
     expect ask("SITE") == "OK time=1/20:00:50 draw=25 allowance=25 limit=600 buses=1"
   })
 }
@@ -806,12 +793,9 @@ test "a night with caps that are tried, booked, replaced, called off and repeate
     // Replacing, and refusals.
     expect_replies([
       ("CAP grid 22:00 00:00 90", "OK from=1/23:00:00 until=2/00:00:00 draw=90"),
-      ("CAP grid 22:00 22:00 10", "ERR bad a value is malformed or out of range"),
-      (
-        "CAP grid 22:00 00:00 241",
-        "ERR over_limit that's more than the site's grid connection can carry",
-      ),
-      ("CAP grid 22:00 00:00 10 weekly", "ERR args the command has the wrong arguments"),
+      ("CAP grid 22:00 22:00 10", bad),
+      ("CAP grid 22:00 00:00 241", over_limit),
+      ("CAP grid 22:00 00:00 10 weekly", args),
       ("UNCAP nobody", "ERR no_cap no cap of that name is booked"),
       ("SITE", "OK time=1/23:00:00 draw=90 allowance=90 limit=240 buses=1 uncapped=240"),
     ])
@@ -829,10 +813,8 @@ test "a night with caps that are tried, booked, replaced, called off and repeate
     // The next evening.
     given(["ADVANCE 1290m"])
     expect ask("SITE") == "OK time=2/21:30:00 draw=0 allowance=30 limit=240 buses=0 uncapped=240"
-    history = send("watcher", "WATCH 1")
-    expect history.contains(" left bus=42 charge=59 target=60 short_kwh=2\n")
-    changes = history.lines().filter(line => line.contains(" allowance "))
-    expect changes.map(line => line.words().list()[2..].join(" ")) == [
+    expect past_events(["left"]) == ["2/02:00:10 left bus=42 charge=59 target=60 short_kwh=2"]
+    expect past_events(["allowance"]) == [
       "1/22:00:00 allowance kw=60",
       "1/22:00:00 allowance kw=40",
       "1/22:00:00 allowance kw=60",
@@ -848,8 +830,7 @@ test "a night with caps that are tried, booked, replaced, called off and repeate
 test "when callers want the last room for a cap at once, only one gets it" {
   with_options(["--cabinets=1"], () => {
     given([List.filled_by(99, i => "CAP {i} 22:00 23:00 5").join("\n")])
-    replies =
-      simulate(only: [], () => tasks.map_index(3, i => send("c{i}", "CAP c{i} 22:00 23:00 5")))
+    replies = ask_at_once(["CAP c0 22:00 23:00 5", "CAP c1 22:00 23:00 5", "CAP c2 22:00 23:00 5"])
     expect replies.count(reply => reply.starts_with("OK ")) == 1
     expect replies.count(reply => reply.starts_with("ERR too_many ")) == 2
   })
@@ -859,8 +840,8 @@ test "a cap that's replaced as others move the clock and raise the allowance nev
   with_options(["--cabinets=1"], () => {
     given(["PLUG 42 A1 20", "CAP grid 20:00 20:02 25", "ADVANCE 40s"])
     expect send("watcher", "WATCH") == "OK"
-    requests = ["ADVANCE 20s", "CAP grid 20:00 20:30 25", "ALLOW 500", "TRY 20:00 21:00 0"]
-    replies = simulate(only: [], () => tasks.map_index(4, i => send("c{i}", requests[i])))
+    replies =
+      ask_at_once(["ADVANCE 20s", "CAP grid 20:00 20:30 25", "ALLOW 500", "TRY 20:00 21:00 0"])
     expect replies[0] == "OK time=1/20:01:00"
     expect replies[1].ends_with(" until=1/20:30:00 draw=25")
     expect replies[2..] == ["OK draw=25", "OK 0"]
@@ -975,10 +956,10 @@ test "a night with modules that are taken out of service and put back" {
     expect_replies([
       ("DISABLE A.m2", "OK draw=180"),
       ("ENABLE A.m1", "OK draw=180"),
-      ("DISABLE", "ERR args the command has the wrong arguments"),
-      ("DISABLE A.m1 now", "ERR args the command has the wrong arguments"),
-      ("DISABLE A2", "ERR bad a value is malformed or out of range"),
-      ("DISABLE A.m0", "ERR bad a value is malformed or out of range"),
+      ("DISABLE", args),
+      ("DISABLE A.m1 now", args),
+      ("DISABLE A2", bad),
+      ("DISABLE A.m0", bad),
       ("DISABLE A.m5", "ERR no_module the depot has no such module"),
       ("ENABLE B.m1", "ERR no_module the depot has no such module"),
       ("SITE", "OK time=2/21:31:00 draw=180 allowance=240 limit=240 buses=1"),
@@ -1025,7 +1006,7 @@ test "a night with modules that are taken out of service and put back" {
     ]
 
     // The events.
-    expect service_events() == [
+    expect past_events(["disabled", "enabled"]) == [
       "2/21:30:00 disabled module=A.m2",
       "2/21:31:00 enabled module=A.m2",
       "3/00:32:00 disabled module=A.m1",
@@ -1049,25 +1030,26 @@ test "a restart puts every module back in service" {
 test "a module that two callers disable as others move the clock and allow more goes out once" {
   with_options(["--cabinets=1", "--modules=2"], () => {
     given(["PLUG 42 A1 20", "ALLOW 100", "ADVANCE 40s"])
-    requests = ["DISABLE A.m1", "DISABLE A.m1", "ADVANCE 20s", "ALLOW 600", "ENABLE A.m2"]
-    replies = simulate(only: [], () => tasks.map_index(5, i => send("c{i}", requests[i])))
+    replies =
+      ask_at_once(["DISABLE A.m1", "DISABLE A.m1", "ADVANCE 20s", "ALLOW 600", "ENABLE A.m2"])
     expect replies[..3] == ["OK draw=60", "OK draw=60", "OK time=1/20:01:00"]
 
     given(["ADVANCE 10s"])
     expect ask("MODULES") == "OK 2\nA.m1 disabled bus=- kw=0\nA.m2 connected bus=42 kw=60"
-    expect service_events() is [only] and only.ends_with(" disabled module=A.m1")
+    expect past_events(["disabled", "enabled"]) is [only]
+      and only.ends_with(" disabled module=A.m1")
   })
 }
 
 test "when callers disable and enable a module at once, it ends up as the last event says" {
   with_options(["--cabinets=1", "--modules=1"], () => {
     given(["PLUG 42 A1 20", "ADVANCE 40s"])
-    requests = ["DISABLE A.m1", "ENABLE A.m1", "ADVANCE 10s"]
-    replies = simulate(only: [], () => tasks.map_index(3, i => send("c{i}", requests[i])))
+    replies = ask_at_once(["DISABLE A.m1", "ENABLE A.m1", "ADVANCE 10s"])
     expect replies[0] == "OK draw=0"
 
     given(["ADVANCE 20s"])
-    outcome = (service_events().map(event => copy event[11..]).join(", "), ask("MODULES"))
+    changes = past_events(["disabled", "enabled"]).map(event => copy event[11..])
+    outcome = (changes.join(", "), ask("MODULES"))
     expect outcome is ("disabled module=A.m1", "OK 1\nA.m1 disabled bus=- kw=0")
       | ("disabled module=A.m1, enabled module=A.m1", "OK 1\nA.m1 connected bus=42 kw=60")
   })
@@ -1161,7 +1143,7 @@ test "EVENT is refused wherever a bus or a cap is named" {
       "CAP EVENT 04:00 05:00 1000001 daily",
       "UNCAP EVENT",
     ] {
-      expect ask(request) == "ERR bad a value is malformed or out of range"
+      expect ask(request) == bad
     }
 
     expect_replies([("STATUS", "OK 0"), ("CAPS", "OK 0")])
@@ -1220,10 +1202,7 @@ test "a night with a cut that stays, blank lines and the name EVENT" {
       ("CAP grid 00:00 03:00 30", "OK from=3/00:33:20 until=3/03:00:00 draw=30"),
       ("CAP grid 04:00 05:00 30", in_force),
       ("CAP grid 00:34 03:00 30 daily", in_force),
-      (
-        "CAP grid 04:00 05:00 241",
-        "ERR over_limit that's more than the site's grid connection can carry",
-      ),
+      ("CAP grid 04:00 05:00 241", over_limit),
       ("CAPS", "OK 1 / grid active from=3/00:33:20 until=3/03:00:00 kw=30"),
       ("SITE", "OK time=3/00:33:20 draw=30 allowance=30 limit=240 buses=2 uncapped=240"),
     ])
@@ -1258,13 +1237,10 @@ test "a night with a cut that stays, blank lines and the name EVENT" {
     expect write_bytes("watcher", "\nWATCH\n\n", 1s).bytes() == "OK\n"
     expect ask("ALLOW 2") == "OK draw=2"
     expect receive("watcher") is [event] and event.ends_with(" 3/01:00:00 allowance kw=2")
-    reply = write_bytes("stranger", "\nPOST / HTTP/1.1\n\nALLOW 240\n", 1s)
-    expect reply.bytes() == "ERR unknown that isn't a command\n"
-    expect reply.is_closed()
+    expect_hang_up("stranger", "\nPOST / HTTP/1.1\n\nALLOW 240\n", unknown)
     expect ask("SITE").contains(" allowance=2 ")
 
     // The name.
-    bad = "ERR bad a value is malformed or out of range"
     expect_replies([
       ("PLUG EVENT A3 20", bad),
       ("CAP EVENT 04:00 05:00 30", bad),
@@ -1278,8 +1254,7 @@ test "a night with a cut that stays, blank lines and the name EVENT" {
 
 test "when two callers book a name at once, the cap that begins now is never the one that's lost" {
   with_options(["--cabinets=1"], () => {
-    requests = ["CAP grid 19:00 23:00 30", "CAP grid 02:00 04:00 30"]
-    replies = simulate(only: [], () => tasks.map_index(2, i => send("c{i}", requests[i])))
+    replies = ask_at_once(["CAP grid 19:00 23:00 30", "CAP grid 02:00 04:00 30"])
     expect replies[0] == "OK from=1/20:00:00 until=1/23:00:00 draw=0"
     expect replies[1] == in_force or replies[1] == "OK from=2/02:00:00 until=2/04:00:00 draw=0"
     expect ask("CAPS") == "OK 1\ngrid active from=1/20:00:00 until=1/23:00:00 kw=30"
@@ -1289,8 +1264,7 @@ test "when two callers book a name at once, the cap that begins now is never the
 test "a cap that's put off just as another caller's ADVANCE begins it never begins, or else stays" {
   with_options(["--cabinets=1"], () => {
     given(["CAP grid 20:01 23:00 30", "ADVANCE 50s"])
-    requests = ["CAP grid 02:00 04:00 30", "ADVANCE 10s"]
-    replies = simulate(only: [], () => tasks.map_index(2, i => send("c{i}", requests[i])))
+    replies = ask_at_once(["CAP grid 02:00 04:00 30", "ADVANCE 10s"])
     history = send("watcher", "WATCH 1")
     if replies[0] == in_force {
       expect history == "OK\nEVENT 1 1/20:01:00 allowance kw=30"

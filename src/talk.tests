@@ -3,6 +3,7 @@
 import tasks
 import ./layout { Layout }
 import ./ledger { Booking, Ledger, Parked, Switch }
+import ./scenes/helpers { field }
 import ./state { Shared }
 
 const start = 86_400 - 300  // So most nights run past midnight.
@@ -55,11 +56,6 @@ fn list(line: Str) -> List<Text> {
   lines = reply.lines()
   expect lines[0] == "OK {lines.size - 1}"
   lines[1..].map(each => copy each)
-}
-
-// Returns the value of one `key=value` in a line.
-fn field(line: Str, key: Str) -> Text {
-  line.words().filter_map(word => word.strip_prefix("{key}=").map(value => copy value))[0]
 }
 
 fn kw_of(line: Str) -> Int { field(line, "kw").to_int() else panic("it's a number") }

@@ -1,7 +1,15 @@
 // What the scenes share. A scene is a test that runs the real main on a simulated network and
 // clock.
+import tasks
 import server/scenarios { write_bytes }
 import /src/main
+
+// These are written out, so that a slip in the server's own wording is noticed.
+pub const unknown = "ERR unknown that isn't a command"
+pub const too_long = "ERR too_long a line can have 1024 bytes"
+pub const args = "ERR args the command has the wrong arguments"
+pub const bad = "ERR bad a value is malformed or out of range"
+pub const over_limit = "ERR over_limit that's more than the site's grid connection can carry"
 
 pub const in_force =
   "ERR in_force a cap of that name holds now, so use another name, or UNCAP it first"
@@ -39,23 +47,37 @@ pub fn expect_replies(exchanges: [(Str, Str)]) {
   for (request, reply) in exchanges { expect ask(request) == reply.replace(" / ", "\n") }
 }
 
-fn status_words(name: Str) -> List<Text> {
-  ask("STATUS {name}").lines()[1].words().map(word => copy word)
+// Sends these bytes as they are, and expects just this refusal before the server hangs up.
+pub fn expect_hang_up(connection: Str, bytes: [u8], refusal: Str) {
+  reply = write_bytes(connection, bytes, 1s)
+  expect reply.bytes() == "{refusal}\n"
+  expect reply.is_closed()
 }
 
-pub fn state_of(name: Str) -> Text { status_words(name)[2] }
-
-// Returns the value of one `key=value` in a bus's status.
-pub fn field_of(name: Str, key: Str) -> Text {
-  status_words(name).filter_map(word => word.strip_prefix("{key}=").map(value => copy value))[0]
+// Sends each request from a caller of its own, and returns their replies. The test is run again
+// with the callers in other orders.
+pub fn ask_at_once(requests: [Str]) -> List<Text> {
+  simulate(only: [], () => tasks.map_index(requests.size, i => send("c{i}", requests[i])))
 }
+
+// Returns the value of one `key=value` in a line.
+pub fn field(line: Str, key: Str) -> Text {
+  line.words().filter_map(word => word.strip_prefix("{key}=").map(value => copy value))[0]
+}
+
+fn status_of(name: Str) -> Text { ask("STATUS {name}").lines()[1] }
+
+pub fn state_of(name: Str) -> Text { status_of(name).words().list()[2] }
+
+pub fn field_of(name: Str, key: Str) -> Text { field(status_of(name), key) }
 
 // Returns the lines for the first cabinet's modules.
 pub fn first_modules() -> List<Text> { ask("MODULES").lines()[1..5].map(line => copy line) }
 
-// Returns all the `disabled` and `enabled` events so far, without their numbers.
-pub fn service_events() -> List<Text> {
-  history = send("watcher", "WATCH 1")
-  changes = history.lines().filter(line => line.contains("abled module="))
-  changes.map(line => line.words().list()[2..].join(" "))
+// Returns all the events of these kinds so far, each from its time on.
+pub fn past_events(kinds: [Str]) -> List<Text> {
+  history = send("historian", "WATCH 1")
+  scenarios.close("historian")
+  events = history.lines()[1..].map(line => line.words().list())
+  events.filter(words => kinds.has(words[3])).map(words => words[2..].join(" "))
 }
