@@ -9,6 +9,7 @@ pub const unknown = "ERR unknown that isn't a command"
 pub const too_long = "ERR too_long a line can have 1024 bytes"
 pub const args = "ERR args the command has the wrong arguments"
 pub const bad = "ERR bad a value is malformed or out of range"
+pub const no_bus = "ERR no_bus no bus of that name is plugged in"
 pub const over_limit = "ERR over_limit that's more than the site's grid connection can carry"
 
 pub const in_force =

@@ -1,8 +1,8 @@
 // One long story on one server, in which each part goes on from the one before.
 import server/scenarios { write_bytes }
 import ./helpers {
-  args, ask, bad, expect_hang_up, expect_replies, first_modules, given, in_force, over_limit,
-  past_events, receive, unknown, with_options,
+  args, ask, bad, expect_hang_up, expect_replies, first_modules, given, in_force, no_bus,
+  over_limit, past_events, receive, unknown, with_options,
 }
 
 with scenarios
@@ -13,6 +13,10 @@ test "two nights with caps, modules out of service and callers' slips" {
     take_modules_out_and_back()
     keep_a_cut_in_force()
     send_odd_lines_and_names()
+    see_off_a_bus_that_failed()
+    share_power_between_two_buses()
+    try_caps_over_a_cut()
+    send_wrong_arguments()
   })
 }
 
@@ -234,5 +238,96 @@ fn send_odd_lines_and_names() {
     ("UNCAP EVENT", bad),
     ("PLUG Event A4 20", "OK"),
     ("CAP EVENTS 04:00 05:00 30", "OK from=3/04:00:00 until=3/05:00:00 draw=2"),
+  ])
+}
+
+fn see_off_a_bus_that_failed() {
+  given(["PLUG leaky A3 50 volts=651 insulation=65", "ADVANCE 30s"])
+  expect ask("STATUS leaky").lines() == [
+    "OK 1",
+    "leaky A3 failed_insulation charge=50 target=100 kw=0 accepts=150 modules=0 departs=- spare=-",
+  ]
+  expect_replies([
+    ("DEPART leaky 01:00", "OK departs=4/01:00:00"),
+    ("UNPLUG leaky", "OK"),
+    ("DEPART leaky 06:00", "ERR leaving the bus is already leaving"),
+    ("ADVANCE 10s", "OK time=3/01:00:40"),
+    ("STATUS leaky", no_bus),
+  ])
+}
+
+fn share_power_between_two_buses() {
+  // A tight allowance.
+  for name in ["A.m1", "A.m02", "A.m4"] { expect ask("ENABLE {name}") == "OK draw=2" }
+  expect ask("ALLOW 100") == "OK draw=60"
+  given(["ADVANCE 30s"])
+  expect ask("MODULES").lines() == [
+    "OK 4",
+    "A.m1 connected bus=9 kw=60",
+    "A.m2 connected bus=9 kw=40",
+    "A.m3 connected bus=9 kw=0",
+    "A.m4 connected bus=8 kw=0",
+  ]
+
+  // Of the requests that leave the allowance and the modules as they are, only ALLOW shares afresh.
+  given(["DEPART 8 02:00", "CAP loose 01:00 02:00 100", "UNCAP loose", "ENABLE A.m1"])
+  rest = "accepts=150 modules=1 departs=3/02:00:00 spare=-90m"
+  expect_replies([
+    ("STATUS 8", "OK 1 / 8 A1 waiting charge=50 target=100 kw=0 {rest}"),
+    ("ALLOW 100", "OK draw=100"),
+    ("STATUS 8", "OK 1 / 8 A1 charging charge=50 target=100 kw=60 {rest}"),
+  ])
+
+  // Out and back within a step.
+  expect ask("ALLOW 240") == "OK draw=210"
+  given(["ADVANCE 30s"])
+  expect ask("DISABLE A.m4") == "OK draw=180"
+  expect ask("MODULES").lines() == [
+    "OK 4",
+    "A.m1 connected bus=8 kw=60",
+    "A.m2 connected bus=8 kw=60",
+    "A.m3 connected bus=9 kw=60",
+    "A.m4 switching bus=8 kw=0",
+  ]
+  expect ask("ENABLE A.m4") == "OK draw=210"
+  expect first_modules()[3] == "A.m4 connected bus=8 kw=30"
+
+  // Unplugged while charging.
+  given(["UNPLUG 9"])
+  expect ask("SITE") == "OK time=3/01:01:40 draw=210 allowance=240 limit=240 buses=3"
+  given(["ADVANCE 10s"])
+  expect ask("STATUS 9").lines() == [
+    "OK 1",
+    "9 A2 leaving charge=55 target=100 kw=0 accepts=150 modules=1 departs=3/01:01:40 spare=-140m",
+  ]
+  given(["ADVANCE 10s"])
+  expect ask("STATUS 9") == no_bus
+}
+
+fn try_caps_over_a_cut() {
+  short = "OK 1 / 8 departs=3/02:00:00 charge=57 target=100 short_kwh=170"
+  expect_replies([
+    ("CAP cut 01:00 02:00 30", "OK from=3/01:02:00 until=3/02:00:00 draw=30"),
+    ("SHORT", short),
+    ("TRY 01:00 02:00 240", short),
+    ("TRY 01:00 02:00 0", "OK 1 / 8 departs=3/02:00:00 charge=50 target=100 short_kwh=199"),
+  ])
+  expect ask("CAPS").lines()[1..].map(line => line.cut(' ').0) == ["cut", "EVENTS", "grid", "next"]
+}
+
+// None of these hangs up, so the SITE at the end is answered on the same connection.
+fn send_wrong_arguments() {
+  for command in "PLUG DEPART UNPLUG ALLOW CAP UNCAP TRY DISABLE ENABLE ADVANCE".words() {
+    expect ask(command) == args
+  }
+
+  for command in "CAPS STATUS SHORT MODULES SITE WATCH".words() {
+    expect ask("{command} a b") == args
+  }
+
+  expect_replies([
+    ("ALLOW 1000001", bad),
+    ("CAP big 04:00 05:00 1000001", over_limit),
+    ("SITE", "OK time=3/01:02:00 draw=30 allowance=30 limit=240 buses=2 uncapped=240"),
   ])
 }
