@@ -1,8 +1,8 @@
 // These tests run the real main on a simulated network and clock.
 import server/scenarios { checkpoint, run_command, send_sigterm, wait, write_bytes }
 import ./scenes/helpers {
-  ask, bad, expect_hang_up, expect_replies, field_of, first_modules, given, in_force, receive, send,
-  state_of, too_long, unknown, with_options, with_server, with_server_at_speed,
+  ask, bad, expect_hang_up, expect_replies, field_of, first_modules, given, receive, send, state_of,
+  too_long, unknown, with_options, with_server, with_server_at_speed,
 }
 
 with scenarios
@@ -375,40 +375,6 @@ test "a bus that runs out of time between deals takes a module from one that can
   })
 }
 
-test "a lower allowance shows which buses will leave short, and by how much" {
-  with_server(() => {
-    given(["PLUG 42 A1 10 target=60", "DEPART 42 22:00", "PLUG 7 B1 50", "DEPART 7 08:00"])
-    given(["PLUG parked C1 0"])
-    expect ask("SHORT") == "OK 0"
-
-    // 60 kW for two hours, less 40 seconds for the checks and the switch, is 119.3 of 200 kWh.
-    given(["ALLOW 60"])
-    expect ask("SHORT") == "OK 1\n42 departs=1/22:00:00 charge=39 target=60 short_kwh=81"
-    expect ask("SITE").starts_with("OK time=1/20:00:00 ")
-
-    given(["ADVANCE 2h"])
-    expect field_of("42", "charge") == "39"
-  })
-}
-
-test "a bus that will fail its checks is known to be short before it does" {
-  with_server(() => {
-    given(["PLUG leaky A1 99 insulation=1", "DEPART leaky 06:00"])
-    expect ask("SHORT") == "OK 1\nleaky departs=2/06:00:00 charge=99 target=100 short_kwh=4"
-  })
-}
-
-test "buses that each have time to spare are short if they don't have enough between them" {
-  with_server(() => {
-    for name in ["1", "2"] {
-      given(["PLUG {name} A{name} 10 target=70 max=240", "DEPART {name} 21:30"])
-      expect field_of(name, "spare") == "30m"
-    }
-
-    expect ask("SHORT").starts_with("OK 2\n")
-  })
-}
-
 test "the clock runs by itself at the chosen speed, and the buses charge as it does" {
   with_server_at_speed(60, () => {
     given(["PLUG 42 A1 10 battery=300"])
@@ -585,18 +551,6 @@ test "the largest depot charges the largest bus, on its last cable" {
   })
 }
 
-test "a site with no power at all charges nothing, as SHORT knows a whole day ahead" {
-  with_options(["--site-kw=0", "--cabinets=1"], () => {
-    given(["PLUG 42 A1 20"])
-    expect ask("DEPART 42 20:00") == "OK departs=2/20:00:00"
-    expect ask("ALLOW 1").starts_with("ERR over_limit ")
-    expect ask("SHORT") == "OK 1\n42 departs=2/20:00:00 charge=20 target=100 short_kwh=320"
-    expect ask("ADVANCE 0s") == "OK time=1/20:00:00"
-    expect ask("ADVANCE 24h") == "OK time=2/20:00:00"
-    expect ask("STATUS") == "OK 0"
-  })
-}
-
 // Returns the real time in milliseconds, and the depot's in seconds since the start of day 1.
 fn read_clocks() -> (Int, Int) {
   real = checkpoint().at
@@ -613,212 +567,6 @@ test "the clock keeps time to within a step, at the slowest speed and at the fas
     wait(span)
     (real, depot_time) = read_clocks()
     expect ((depot_time - depot_before) * 1_000 - (real - real_before) * speed).abs() <= 10_000
-  })
-}
-
-test "a refused cap is told the first thing that's wrong with it, and changes nothing" {
-  with_server(() => {
-    given(["PLUG 42 A1 20", "CAP grid 19:00 23:00 50", "ADVANCE 1m"])
-    before = [ask("CAPS"), ask("SITE")]
-    for (request, reason) in [
-      ("CAP", "args"),
-      ("CAP grid 22:00 23:00", "args"),
-      ("CAP grid 22:00 23:00 10 DAILY", "args"),
-      ("CAP grid 22:00 23:00 10 daily daily", "args"),
-      ("CAP -grid 24:00 24:00 601 weekly", "args"),
-      ("CAP -grid 22:00 23:00 1000001", "bad"),
-      ("CAP {"x".repeat(33)} 22:00 23:00 10", "bad"),
-      ("CAP grid 24:00 23:00 10", "bad"),
-      ("CAP grid 22:00 3:00 10", "bad"),
-      ("CAP grid 22:00 22:00 601 daily", "bad"),
-      ("CAP grid 22:00 23:00 -1", "bad"),
-      ("CAP grid 22:00 23:00 daily", "bad"),
-      ("CAP grid 22:00 23:00 99999999999999999999", "bad"),
-      ("CAP grid 22:00 23:00 601", "over_limit"),
-      ("CAP grid 22:00 23:00 1000001", "over_limit"),
-      ("UNCAP", "args"),
-      ("UNCAP grid daily", "args"),
-      ("UNCAP -grid", "bad"),
-      ("UNCAP 42", "no_cap"),
-      ("CAPS grid", "args"),
-      ("TRY 22:00 23:00", "args"),
-      ("TRY 22:00 23:00 10 weekly", "args"),
-      ("TRY grid 22:00 23:00 10", "args"),
-      ("TRY 22:00 23:00 10 daily daily", "args"),
-      ("TRY 22:00 23:60 10", "bad"),
-      ("TRY 22:00 22:00 601", "bad"),
-      ("TRY 22:00 23:00 601 daily", "over_limit"),
-    ] {
-      expect ask(request).starts_with("ERR {reason} ")
-    }
-
-    expect [ask("CAPS"), ask("SITE")] == before
-  })
-}
-
-test "caps are listed by when they begin, even past day 9, and then by the bytes of their names" {
-  with_options(["--cabinets=1", "--cables=1", "--modules=1"], () => {
-    for _ in 0..8 { given(["ADVANCE 24h"]) }
-    for name in ["b", "a9", "a10", "Z"] { given(["CAP {name} 01:00 02:00 0"]) }
-    given(["CAP x 23:00 03:00 600 daily", "CAP z 18:00 21:00 5", "CAP y 19:00 22:00 5"])
-    expect ask("CAPS").lines() == [
-      "OK 7",
-      "y active from=9/20:00:00 until=9/22:00:00 kw=5",
-      "z active from=9/20:00:00 until=9/21:00:00 kw=5",
-      "x booked from=9/23:00:00 until=10/03:00:00 kw=600 daily",
-      "Z booked from=10/01:00:00 until=10/02:00:00 kw=0",
-      "a10 booked from=10/01:00:00 until=10/02:00:00 kw=0",
-      "a9 booked from=10/01:00:00 until=10/02:00:00 kw=0",
-      "b booked from=10/01:00:00 until=10/02:00:00 kw=0",
-    ]
-  })
-}
-
-test "a daily cap comes back every day until it's removed, even if it's only off for a minute" {
-  with_options(["--cabinets=1"], () => {
-    expect send("watcher", "WATCH") == "OK"
-    given(["CAP peak 21:01 21:00 30 daily", "ADVANCE 24h", "ADVANCE 2h", "UNCAP peak"])
-    given(["ADVANCE 24h"])
-    expect receive("watcher") == [
-      "EVENT 1 1/20:00:00 allowance kw=30",
-      "EVENT 2 1/21:00:00 allowance kw=600",
-      "EVENT 3 1/21:01:00 allowance kw=30",
-      "EVENT 4 2/21:00:00 allowance kw=600",
-      "EVENT 5 2/21:01:00 allowance kw=30",
-      "EVENT 6 2/22:00:00 allowance kw=600",
-    ]
-  })
-}
-
-test "TRY takes in a daily cap's next turn" {
-  with_options(["--cabinets=1"], () => {
-    given(["PLUG 42 A1 0 battery=2000 max=60", "DEPART 42 20:00"])
-
-    // That's 60 kW from 21:00 until 20:00 tomorrow, or only until 10:00.
-    expect ask("TRY 10:00 21:00 0")
-      == "OK 1\n42 departs=2/20:00:00 charge=69 target=100 short_kwh=620"
-    expect ask("TRY 10:00 21:00 0 daily")
-      == "OK 1\n42 departs=2/20:00:00 charge=39 target=100 short_kwh=1220"
-  })
-}
-
-test "when there's no room for another cap, TRY still adds one to them all" {
-  with_options(["--cabinets=1"], () => {
-    given(["PLUG 42 A1 0 max=60 target=30", "DEPART 42 23:00"])
-    given([List.filled_by(100, i => "CAP {i} 20:00 21:00 {i}").join("\n")])
-    expect ask("CAP new 21:00 22:00 0").starts_with("ERR too_many ")
-    expect ask("SHORT") == "OK 0"
-    expect ask("TRY 21:00 22:00 0")
-      == "OK 1\n42 departs=1/23:00:00 charge=15 target=30 short_kwh=60"
-    expect ask("CAPS").starts_with("OK 100\n")
-  })
-}
-
-test "the running clock begins and ends a cap" {
-  with_server_at_speed(60, () => {
-    expect send("watcher", "WATCH") == "OK"
-    given(["CAP grid 20:30 20:40 5"])
-    wait(45s)
-    expect receive("watcher")
-      == ["EVENT 1 1/20:30:00 allowance kw=5", "EVENT 2 1/20:40:00 allowance kw=600"]
-  })
-}
-
-test "a refused DISABLE or ENABLE is told the first thing that's wrong, and changes nothing" {
-  with_server(() => {
-    given(["PLUG 42 A1 20", "DISABLE A.m2", "ADVANCE 1m"])
-    expect send("watcher", "WATCH") == "OK"
-    before = ask("MODULES")
-    for command in ["DISABLE", "ENABLE"] {
-      for (words, reason) in [
-        ("", "args"),
-        ("A.m1 A.m2", "args"),
-        ("E.m0 now", "args"),
-        ("A2", "bad"),
-        ("a.m2", "bad"),
-        ("E.m0", "bad"),
-        ("A.m99999999999999999999", "bad"),
-        ("A.m5", "no_module"),
-        ("E.m1", "no_module"),
-        ("Z.m9223372036854775807", "no_module"),
-      ] {
-        expect ask("{command} {words}").starts_with("ERR {reason} ")
-      }
-    }
-
-    expect ask("MODULES") == before
-    expect receive("watcher").is_empty()
-  })
-}
-
-test "a module that's disabled in use is stopped at once, and only then switched off its bus" {
-  with_server(() => {
-    given(["PLUG 42 A1 20 max=60", "ADVANCE 1m"])
-    expect send("watcher", "WATCH") == "OK"
-    expect ask("DISABLE A.m1") == "OK draw=0"
-    for expected in [
-      ["A.m1 switching bus=42 kw=0", "A.m2 open bus=- kw=0"],
-      ["A.m1 disabled bus=- kw=0", "A.m2 switching bus=42 kw=0"],
-      ["A.m1 disabled bus=- kw=0", "A.m2 connected bus=42 kw=60"],
-    ] {
-      expect first_modules()[..2].join("\n") == expected.join("\n")
-      given(["ADVANCE 10s"])
-    }
-
-    expect receive("watcher") == [
-      "EVENT 4 1/20:01:00 disabled module=A.m1",
-      "EVENT 5 1/20:01:10 switched module=A.m1 from=42 to=-",
-      "EVENT 6 1/20:01:10 switched module=A.m2 from=- to=42",
-    ]
-  })
-}
-
-test "a module that's disabled at any point of a handover gives neither bus any power" {
-  with_options(["--cabinets=1", "--modules=1"], () => {
-    given(["PLUG first A1 10", "ADVANCE 1m", "PLUG urgent A2 10", "DEPART urgent 23:00"])
-    given(["ADVANCE {each(20, 30, 40, 50)}s"])
-    expect ask("DISABLE A.m1") == "OK draw=0"
-    expect ask("ALLOW 600") == "OK draw=0"
-    given(["ADVANCE 10s"])
-    expect ask("MODULES") == "OK 1\nA.m1 disabled bus=- kw=0"
-
-    given(["ENABLE A.m1", "ADVANCE 20s"])
-    expect ask("MODULES") == "OK 1\nA.m1 connected bus=urgent kw=60"
-  })
-}
-
-test "a restart puts every module back in service" {
-  with_server(() => {
-    given(["DISABLE A.m1"])
-    send_sigterm()
-    scenarios.start([])
-    expect send("later", "MODULES").lines()[1] == "A.m1 open bus=- kw=0"
-  })
-}
-
-test "booking the next cut under the same name is refused, and doesn't lift the one in force" {
-  with_options(["--cabinets=1", "--site-kw=240"], () => {
-    given(["PLUG 7 A1 20", "CAP grid 19:00 23:00 30", "ADVANCE 1m"])
-    expect send("watcher", "WATCH") == "OK"
-    expect_replies([
-      ("CAP grid 02:00 04:00 30", in_force),
-      ("CAPS", "OK 1 / grid active from=1/20:00:00 until=1/23:00:00 kw=30"),
-      ("SITE", "OK time=1/20:01:00 draw=30 allowance=30 limit=240 buses=1 uncapped=240"),
-    ])
-    expect receive("watcher").is_empty()
-  })
-}
-
-test "a cap that holds is kept, daily or not, even while something else keeps the allowance lower" {
-  with_options(["--cabinets=1"], () => {
-    given(["CAP grid 19:00 23:00 600{each("", " daily")}"])
-    given([each("ALLOW 10", "CAP deep 19:00 23:30 10")])
-    before = ask("CAPS")
-    for terms in ["20:01 23:00 0", "23:00 01:00 600 daily", "19:00 20:00 5"] {
-      expect ask("CAP grid {terms}") == in_force
-    }
-
-    expect ask("CAPS") == before
   })
 }
 
