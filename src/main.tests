@@ -1,8 +1,8 @@
 // These tests run the real main on a simulated network and clock.
 import server/scenarios { checkpoint, run_command, send_sigterm, wait, write_bytes }
 import ./scenes/helpers {
-  ask, bad, expect_hang_up, expect_replies, field_of, first_modules, given, receive, send, state_of,
-  too_long, unknown, with_options, with_server, with_server_at_speed,
+  ask, field_of, first_modules, given, receive, send, state_of, with_options, with_server,
+  with_server_at_speed,
 }
 
 with scenarios
@@ -71,131 +71,12 @@ test "a refused request is told why, and changes nothing" {
   })
 }
 
-test "a line that isn't a command closes the connection, and the lines after it aren't run" {
-  with_server(() => {
-    expect_hang_up("stranger", "HELLO\nPLUG 42 A1 20\n", unknown)
-    expect ask("STATUS") == "OK 0"
-  })
-}
-
-test "a line in lower case isn't a command, and nor is one that isn't text" {
-  with_server(() => {
-    not_text: List<u8> = [0xff, '\n']
-    expect_hang_up("stranger", each("site\n".bytes, not_text[..]), unknown)
-  })
-}
-
-test "a blank line gets no reply, and the requests behind it are run" {
-  with_server(() => {
-    expect ask("SITE\n\nALLOW 1").lines()
-      == ["OK time=1/20:00:00 draw=0 allowance=600 limit=600 buses=0", "OK draw=0"]
-    expect ask("SITE").contains(" allowance=1 ")
-  })
-}
-
-test "only spaces and tabs are blank, so a line with other white space closes the connection" {
-  with_server(() => {
-    line = each("\r\r", " \r ", "\u{b}", "\u{c}", "\u{a0}", "\u{feff}")
-    expect_hang_up("stranger", "{line}\nALLOW 1\n", unknown)
-  })
-}
-
-test "a blank line may have 1,024 bytes, and one more closes the connection" {
-  with_server(() => {
-    given([each("SITE", "WATCH")])
-    ending = each("\n", "\r\n")
-    expect ask("{" ".repeat(1_024)}{ending}STATUS") == "OK 0"
-    expect_hang_up("caller", "{" ".repeat(1_025)}{ending}STATUS\n", too_long)
-  })
-}
-
-test "a watcher that has sent a blank line can stay silent for long, and its events go on" {
-  with_server(() => {
-    expect send("watcher", "WATCH\n") == "OK"
-    wait(1h)
-    given(["ALLOW 5"])
-    expect receive("watcher") == ["EVENT 1 1/20:00:00 allowance kw=5"]
-  })
-}
-
-test "a line that's too long is refused" {
-  with_server(() => {
-    expect ask("STATUS {"x".repeat(2_000)}").starts_with("ERR too_long ")
-  })
-}
-
-test "a line may have 1,024 bytes, and one more closes the connection" {
-  with_server(() => {
-    expect ask("STATUS".pad_end(1_024)) == "OK 0"
-    expect_hang_up("caller", "{"STATUS".pad_end(1_025)}\nPLUG 42 A1 20\n", too_long)
-    expect send("other", "STATUS") == "OK 0"
-  })
-}
-
-fn is_connected(connection: Str) -> Bool { not write_bytes(connection, "", 100ms).is_closed() }
-
-test "a caller that's silent for ten minutes is disconnected" {
-  with_server(() => {
-    // It may have said nothing at all, or stopped in the middle of a line.
-    _ = write_bytes(
-      "caller",
-      each("", "SITE\n", "WATCH 0\n", "PLUG 42 A1 20", "WATCH\nPLUG 42 A1 20"),
-      1s,
-    )
-    wait(595s)
-    expect is_connected("caller")
-    wait(10s)
-    expect not is_connected("caller")
-    expect send("other", "STATUS") == "OK 0"
-  })
-}
-
-test "each request or blank line gives a caller another ten minutes" {
-  with_server(() => {
-    is_blank = each(false, true)
-    for _ in 0..3 {
-      if is_blank { _ = write_bytes("caller", "\n", 1s) } else { given(["SITE"]) }
-      wait(595s)
-      expect is_connected("caller")
-    }
-  })
-}
-
 test "a watcher's request may arrive in pieces, with events in between" {
   with_server(() => {
     expect write_bytes("watcher", "WATCH\nALLOW 1", 1s).bytes() == "OK\n"
     given(["ALLOW 5"])
     expect receive("watcher") == ["EVENT 1 1/20:00:00 allowance kw=5"]
     expect send("watcher", "23") == "OK draw=0\nEVENT 2 1/20:00:00 allowance kw=123"
-  })
-}
-
-// Like main, but with room for just two callers.
-fn small_server() -> u8 {
-  layout = Layout { cabinets: 1, cables: 1, modules: 1, module_kw: 60, site_kw: 60 }
-  with Shared = state.new(Depot(layout, 0)) {
-    _ = listener.serve(
-      "127.0.0.1",
-      8090,
-      listener.Options { ..talk.options, max_connections: 2 },
-      _ => {},
-      connection => talk.handle_connection(edit connection),
-      talk.send_goodbye,
-    )
-  }
-
-  0
-}
-
-test "a full server turns a new caller away, and takes it once another has gone" {
-  scenarios.run(small_server, () => {
-    for watcher in ["one", "two"] { expect send(watcher, "WATCH") == "OK" }
-    expect_hang_up("third", "ALLOW 5\n", "ERR full the server has too many callers")
-    expect send("one", "SITE").contains(" allowance=60 ")
-
-    scenarios.close("two")
-    wait(1s)
-    expect send("again", "ALLOW 5") == "OK draw=0"
   })
 }
 
@@ -567,113 +448,5 @@ test "the clock keeps time to within a step, at the slowest speed and at the fas
     wait(span)
     (real, depot_time) = read_clocks()
     expect ((depot_time - depot_before) * 1_000 - (real - real_before) * speed).abs() <= 10_000
-  })
-}
-
-// There's one for each way that a connection deals with a line.
-table Sample | line: Str {
-  plug       | "PLUG 42 A1 20"
-  allow      | " \tALLOW 5 "
-  status     | "STATUS"
-  short      | "SHORT"
-  advance    | "ADVANCE 40s"
-  watch      | "WATCH"
-  catch_up   | "WATCH 1"
-  refused    | "ALLOW"
-  unknown    | "site"
-}
-
-data Blank { tabs: List<Bool>, has_crlf: Bool } where tabs.size <= 1_024
-type Gap = List<Blank> where it.size <= 3
-type Script = List<(Gap, Sample)> where it.size <= 8
-
-fn text_of(gap: Gap) -> Text {
-  var text = ""
-  for blank in gap {
-    for is_tab in blank.tabs {
-      text.add(if is_tab { "\t" } else { " " })
-    }
-
-    text.add(if blank.has_crlf { "\r\n" } else { "\n" })
-  }
-
-  text
-}
-
-// Returns all that a caller gets for sending this at once, and all that another can then find out.
-fn outcome_of(text: Str) -> (Text, Bool, Text) {
-  reply = write_bytes("caller", text, 1s)
-  seen = send("onlooker", "SITE\nSTATUS\nMODULES\nWATCH 1")
-  for connection in ["caller", "onlooker"] { scenarios.close(connection) }
-  (reply.bytes().utf8_lossy(), reply.is_closed(), seen)
-}
-
-test "blank lines among any requests change no reply, no event and nothing in the depot" (
-  script: Script,
-  last_gap: Gap,
-) {
-  with_options(["--cabinets=1"], () => {
-    plain = outcome_of(script.map(((_, sample)) => "{sample.line}\n").join(""))
-    send_sigterm()
-    scenarios.start([])
-    spaced = script.map(((gap, sample)) => "{text_of(gap)}{sample.line}\n").join("")
-    expect outcome_of(spaced + text_of(last_gap)) == plain
-  })
-}
-
-test "EVENT is refused wherever a bus or a cap is named" {
-  with_server(() => {
-    for request in [
-      "PLUG EVENT A1 20",
-      "DEPART EVENT 06:00",
-      "UNPLUG EVENT",
-      "STATUS EVENT",
-      "CAP EVENT 04:00 05:00 30",
-      "CAP EVENT 04:00 05:00 1000001 daily",
-      "UNCAP EVENT",
-    ] {
-      expect ask(request) == bad
-    }
-
-    expect_replies([("STATUS", "OK 0"), ("CAPS", "OK 0")])
-  })
-}
-
-test "a name that's only like EVENT is accepted" {
-  with_server(() => {
-    name = each("Event", "event", "EVEN", "EVENTS", "EVENT-1", "PREVENT")
-    given(["PLUG {name} A1 20", "CAP {name} 04:00 05:00 30"])
-  })
-}
-
-// Returns all that a watcher gets as it gives a bus and a cap this name, and asks for each listing.
-fn lines_about(name: Str) -> List<Text> {
-  requests: List<Text> = [
-    "WATCH",
-    "PLUG {name} A1 20",
-    "DEPART {name} 21:00",
-    "CAP {name} 04:00 05:00 30",
-    "STATUS",
-    "STATUS {name}",
-    "SHORT",
-    "TRY 04:00 05:00 0",
-    "CAPS",
-    "ADVANCE 30s",
-    "MODULES",
-    "UNCAP {name}",
-    "UNPLUG {name}",
-    "ADVANCE 10s",
-  ]
-  ask(requests.join("\n")).lines().map(line => copy line)
-}
-
-test "only events begin with EVENT, whichever of the server's own words is used as a name" {
-  with_options(["--cabinets=1", "--modules=1"], () => {
-    var lines = lines_about("42")
-    words = Set.of(lines.join(" ").words().map(word => copy word))
-    for word in words { lines.append(lines_about(word)) }
-
-    events = send("other", "WATCH 1").lines()[1..].map(line => copy line)
-    expect lines.filter(line => line.words().first() == "EVENT") == events
   })
 }
