@@ -1,183 +1,11 @@
-// These tests run the real main on a simulated network and clock.
-import server/scenarios { checkpoint, run_command, send_sigterm, wait, write_bytes }
+// Scenes about the server as a whole: its options, its clock, its refusals and its shutdown. Those
+// about other subjects are in scenes/.
+import server/scenarios { checkpoint, run_command, send_sigterm, wait }
 import ./scenes/helpers {
-  ask, field_of, given, receive, send, state_of, with_options, with_server, with_server_at_speed,
+  ask, field_of, given, state_of, with_options, with_server, with_server_at_speed,
 }
 
 with scenarios
-
-test "a refused request is told why, and changes nothing" {
-  with_server(() => {
-    given(["PLUG 42 A1 20"])
-    before = ask("STATUS")
-    for (request, reason) in [
-      ("PLUG 7 A2", "args"),
-      ("PLUG 7 A2 20 color=3", "args"),
-      ("PLUG 7 A2 20 target", "args"),
-      ("PLUG 7 A2 20 target=80 target=90", "args"),
-      ("PLUG 7 A2 101", "bad"),
-      ("PLUG 7 A2 -1", "bad"),
-      ("PLUG 7 A2 99999999999999999999", "bad"),
-      ("PLUG 7 A2 20 battery=0", "bad"),
-      ("PLUG 7 A2 20 target=101", "bad"),
-      ("PLUG b=7 A2 20", "bad"),
-      ("PLUG - A2 20", "bad"),
-      ("PLUG 7 A0 20", "bad"),
-      ("PLUG 7 A5 20", "no_cable"),
-      ("PLUG 7 E1 20", "no_cable"),
-      ("PLUG 7 A1 20", "occupied"),
-      ("PLUG 42 A2 20", "duplicate"),
-      ("PLUG 7 A2 20 volts=0", "bad"),
-      ("PLUG 7 A2 20 max=0", "bad"),
-      ("PLUG 7 A2 20 max=2001", "bad"),
-      ("PLUG 7 A2 20 battery=2001", "bad"),
-      ("PLUG 7 A2 20 volts=10001", "bad"),
-      ("PLUG 7 A2 20 insulation=-1", "bad"),
-      ("PLUG {"x".repeat(33)} A2 20", "bad"),
-      ("DEPART 42", "args"),
-      ("DEPART 42 24:00", "bad"),
-      ("DEPART 7 06:00", "no_bus"),
-      ("UNPLUG 7", "no_bus"),
-      ("ALLOW -1", "bad"),
-      ("ALLOW 601", "over_limit"),
-      ("ALLOW 1000001", "bad"),
-      ("WATCH 0", "bad"),
-      ("WATCH 3", "bad"),
-      ("ADVANCE", "args"),
-      ("ADVANCE 10", "bad"),
-      ("ADVANCE 15s", "bad"),
-      ("ADVANCE 25h", "bad"),
-      ("ADVANCE 86410s", "bad"),
-      ("ADVANCE 9223372036854775807h", "bad"),
-      ("STATUS 7", "no_bus"),
-    ] {
-      expect ask(request).starts_with("ERR {reason} ")
-    }
-
-    expect ask("STATUS") == before
-  })
-}
-
-test "a watcher's request may arrive in pieces, with events in between" {
-  with_server(() => {
-    expect write_bytes("watcher", "WATCH\nALLOW 1", 1s).bytes() == "OK\n"
-    given(["ALLOW 5"])
-    expect receive("watcher") == ["EVENT 1 1/20:00:00 allowance kw=5"]
-    expect send("watcher", "23") == "OK draw=0\nEVENT 2 1/20:00:00 allowance kw=123"
-  })
-}
-
-test "a shutdown doesn't wait for an idle caller, or for the clock" {
-  with_server_at_speed(each(0, 1), () => {
-    given(["STATUS"])
-    since = checkpoint()
-    send_sigterm()
-    expect since.exit_codes() == [0]
-    expect checkpoint().at - since.at < 1_000
-  })
-}
-
-test "the clock runs by itself at the chosen speed, and the buses charge as it does" {
-  with_server_at_speed(60, () => {
-    given(["PLUG 42 A1 10 battery=300"])
-    wait(61s)
-    expect field_of("42", "charge") == "60"
-    expect ask("SITE").starts_with("OK time=1/21:01:")
-  })
-}
-
-test "a watcher is told what happens to a bus from its arrival to its departure" {
-  with_server(() => {
-    expect send("watcher", "WATCH") == "OK"
-    given(["PLUG 42 A1 10 battery=100 max=60 target=30", "DEPART 42 21:00", "ALLOW 500"])
-    given(["ADVANCE 2h"])
-    expect receive("watcher") == [
-      "EVENT 1 1/20:00:00 plugged bus=42 cable=A1",
-      "EVENT 2 1/20:00:00 scheduled bus=42 departs=1/21:00:00",
-      "EVENT 3 1/20:00:00 allowance kw=500",
-      "EVENT 4 1/20:00:30 passed bus=42",
-      "EVENT 5 1/20:00:30 switched module=A.m1 from=- to=42",
-      "EVENT 6 1/20:10:40 progress bus=42 charge=20",
-      "EVENT 7 1/20:20:40 ready bus=42 charge=30",
-      "EVENT 8 1/20:20:50 switched module=A.m1 from=42 to=-",
-      "EVENT 9 1/21:00:00 left bus=42 charge=30 target=30 short_kwh=0",
-    ]
-  })
-}
-
-test "a watcher sees a module go to a more urgent bus, and come back when that one is ready" {
-  with_options(["--modules=1"], () => {
-    expect send("watcher", "WATCH") == "OK"
-    given(["PLUG slow A1 0 battery=10 target=30", "ADVANCE 110s"])
-    given(["PLUG urgent A2 0 battery=10 target=20", "DEPART urgent 20:30", "ADVANCE 1h"])
-
-    // A module gives each of these batteries a tenth in a minute.
-    expect receive("watcher") == [
-      "EVENT 1 1/20:00:00 plugged bus=slow cable=A1",
-      "EVENT 2 1/20:00:30 passed bus=slow",
-      "EVENT 3 1/20:00:30 switched module=A.m1 from=- to=slow",
-      "EVENT 4 1/20:01:40 progress bus=slow charge=10",
-      "EVENT 5 1/20:01:50 plugged bus=urgent cable=A2",
-      "EVENT 6 1/20:01:50 scheduled bus=urgent departs=1/20:30:00",
-      "EVENT 7 1/20:02:20 passed bus=urgent",
-      "EVENT 8 1/20:02:30 switched module=A.m1 from=slow to=urgent",
-      "EVENT 9 1/20:03:40 progress bus=urgent charge=10",
-      "EVENT 10 1/20:04:40 ready bus=urgent charge=20",
-      "EVENT 11 1/20:04:50 switched module=A.m1 from=urgent to=slow",
-      "EVENT 12 1/20:05:20 progress bus=slow charge=20",
-      "EVENT 13 1/20:06:20 ready bus=slow charge=30",
-      "EVENT 14 1/20:06:30 switched module=A.m1 from=slow to=-",
-      "EVENT 15 1/20:30:00 left bus=urgent charge=20 target=20 short_kwh=0",
-    ]
-  })
-}
-
-test "a watcher is told that a bus's module is off it before it's told that the bus has left" {
-  with_options(["--modules=1"], () => {
-    given(["PLUG first A1 10", "DEPART first 20:02", "PLUG next A2 10", "ADVANCE 1m"])
-    expect send("watcher", "WATCH") == "OK"
-    given(["ADVANCE 2m"])
-    expect receive("watcher") == [
-      "EVENT 7 1/20:02:10 switched module=A.m1 from=first to=next",
-      "EVENT 8 1/20:02:10 left bus=first charge=10 target=100 short_kwh=359",
-    ]
-  })
-}
-
-test "a watcher can start from an earlier event, stay silent for long, and still send commands" {
-  with_server(() => {
-    given(["PLUG 42 A1 10 volts=100", "ADVANCE 1m"])
-    expect send("watcher", "WATCH 2") == "OK\nEVENT 2 1/20:00:20 failed_voltage bus=42"
-    wait(1h)
-    expect send("watcher", "ALLOW 5") == "OK draw=0\nEVENT 3 1/20:01:00 allowance kw=5"
-  })
-}
-
-// Makes `count` events, of which the nth sets the allowance to n modulo 500.
-fn change_allowance(count: Int) {
-  requests = List.filled_by(count, i => "ALLOW {(i + 1) % 500}")
-  expect ask(requests.join("\n")).lines().size == count
-}
-
-test "a watcher that catches up on many events gets each of them once" {
-  with_options(["--cabinets=1"], () => {
-    change_allowance(450)
-    expect send("watcher", "WATCH 1").lines()[1..].join("\n")
-      == List.filled_by(450, i => "EVENT {i + 1} 1/20:00:00 allowance kw={i + 1}").join("\n")
-  })
-}
-
-test "a watcher that stops reading holds nobody up, and is disconnected after a minute" {
-  with_options(["--cabinets=1"], () => {
-    expect send("watcher", "WATCH") == "OK"
-    change_allowance(2_500)
-    pause = each(55s, 65s)
-    wait(pause)
-    reply = write_bytes("watcher", "", 1s)
-    expect reply.is_closed() == (pause > 1m)
-    expect reply.bytes().ends_with("EVENT 2500 1/20:00:00 allowance kw=0\n") == (pause < 1m)
-  })
-}
 
 test "by default there are four cabinets, and a minute passes each second from eight o'clock" {
   scenarios.run(main, settings: ["--listen=127.0.0.1:8090"], () => {
@@ -253,6 +81,15 @@ test "the largest depot charges the largest bus, on its last cable" {
   })
 }
 
+test "the clock runs by itself at the chosen speed, and the buses charge as it does" {
+  with_server_at_speed(60, () => {
+    given(["PLUG 42 A1 10 battery=300"])
+    wait(61s)
+    expect field_of("42", "charge") == "60"
+    expect ask("SITE").starts_with("OK time=1/21:01:")
+  })
+}
+
 // Returns the real time in milliseconds, and the depot's in seconds since the start of day 1.
 fn read_clocks() -> (Int, Int) {
   real = checkpoint().at
@@ -269,5 +106,67 @@ test "the clock keeps time to within a step, at the slowest speed and at the fas
     wait(span)
     (real, depot_time) = read_clocks()
     expect ((depot_time - depot_before) * 1_000 - (real - real_before) * speed).abs() <= 10_000
+  })
+}
+
+test "a refused request is told why, and changes nothing" {
+  with_server(() => {
+    given(["PLUG 42 A1 20"])
+    before = ask("STATUS")
+    for (request, reason) in [
+      ("PLUG 7 A2", "args"),
+      ("PLUG 7 A2 20 color=3", "args"),
+      ("PLUG 7 A2 20 target", "args"),
+      ("PLUG 7 A2 20 target=80 target=90", "args"),
+      ("PLUG 7 A2 101", "bad"),
+      ("PLUG 7 A2 -1", "bad"),
+      ("PLUG 7 A2 99999999999999999999", "bad"),
+      ("PLUG 7 A2 20 battery=0", "bad"),
+      ("PLUG 7 A2 20 target=101", "bad"),
+      ("PLUG b=7 A2 20", "bad"),
+      ("PLUG - A2 20", "bad"),
+      ("PLUG 7 A0 20", "bad"),
+      ("PLUG 7 A5 20", "no_cable"),
+      ("PLUG 7 E1 20", "no_cable"),
+      ("PLUG 7 A1 20", "occupied"),
+      ("PLUG 42 A2 20", "duplicate"),
+      ("PLUG 7 A2 20 volts=0", "bad"),
+      ("PLUG 7 A2 20 max=0", "bad"),
+      ("PLUG 7 A2 20 max=2001", "bad"),
+      ("PLUG 7 A2 20 battery=2001", "bad"),
+      ("PLUG 7 A2 20 volts=10001", "bad"),
+      ("PLUG 7 A2 20 insulation=-1", "bad"),
+      ("PLUG {"x".repeat(33)} A2 20", "bad"),
+      ("DEPART 42", "args"),
+      ("DEPART 42 24:00", "bad"),
+      ("DEPART 7 06:00", "no_bus"),
+      ("UNPLUG 7", "no_bus"),
+      ("ALLOW -1", "bad"),
+      ("ALLOW 601", "over_limit"),
+      ("ALLOW 1000001", "bad"),
+      ("WATCH 0", "bad"),
+      ("WATCH 3", "bad"),
+      ("ADVANCE", "args"),
+      ("ADVANCE 10", "bad"),
+      ("ADVANCE 15s", "bad"),
+      ("ADVANCE 25h", "bad"),
+      ("ADVANCE 86410s", "bad"),
+      ("ADVANCE 9223372036854775807h", "bad"),
+      ("STATUS 7", "no_bus"),
+    ] {
+      expect ask(request).starts_with("ERR {reason} ")
+    }
+
+    expect ask("STATUS") == before
+  })
+}
+
+test "a shutdown doesn't wait for an idle caller, or for the clock" {
+  with_server_at_speed(each(0, 1), () => {
+    given(["STATUS"])
+    since = checkpoint()
+    send_sigterm()
+    expect since.exit_codes() == [0]
+    expect checkpoint().at - since.at < 1_000
   })
 }
