@@ -42,36 +42,59 @@ pub fn parse(line: [u8]) -> Request {
   }
 
   words = (line.utf8() else fail Rejection.unknown).words().list()
-  match words[..] {
-    ["PLUG", name, place, charge, ..] =>
-      :plug(layout.parse_place(place) else fail Rejection.bad, parse_bus(name, charge, words[4..]))
-    ["DEPART", name, time] => :depart(parse_name(name), parse_time(time))
-    ["UNPLUG", name] => :unplug(parse_name(name))
-    ["ALLOW", kw] => :allow(Kw.of(parse_number(kw)) else fail Rejection.bad)
-    ["CAP", name, begins, ends, kw] | ["CAP", name, begins, ends, kw, "daily"] =>
-      :cap(parse_name(name), parse_terms(begins, ends, kw, is_daily: words.size == 6))
-    ["UNCAP", name] => :uncap(parse_name(name))
-    ["CAPS"] => :caps
-    ["STATUS"] => :status(none)
-    ["STATUS", name] => :status(parse_name(name))
-    ["SHORT"] => :short
-    ["TRY", begins, ends, kw] | ["TRY", begins, ends, kw, "daily"] =>
-      :try_cap(parse_terms(begins, ends, kw, is_daily: words.size == 5))
-    ["MODULES"] => :modules
-    ["DISABLE", name] => :disable(parse_module(name))
-    ["ENABLE", name] => :enable(parse_module(name))
-    ["SITE"] => :site
-    ["WATCH"] => :watch(none)
-    ["WATCH", from] => :watch(parse_number(from))
-    ["ADVANCE", span] => :advance(parse_steps(span))
-    [word, ..] if is_command(word) => fail Rejection.args
+  command = words.first() else fail Rejection.unknown
+  args = words[1..]
+  match command {
+    "PLUG" => {
+      [name, place, charge, ..] = args else fail Rejection.args
+      :plug(layout.parse_place(place) else fail Rejection.bad, parse_bus(name, charge, args[3..]))
+    }
+    "DEPART" => {
+      [name, time] = args else fail Rejection.args
+      :depart(parse_name(name), parse_time(time))
+    }
+    "UNPLUG" => :unplug(parse_name(only_arg(args)))
+    "ALLOW" => :allow(Kw.of(parse_number(only_arg(args))) else fail Rejection.bad)
+    "CAP" => {
+      [name, begins, ends, kw, ..] = args else fail Rejection.args
+      is_daily = parse_daily(args[4..])
+      :cap(parse_name(name), parse_terms(begins, ends, kw, is_daily))
+    }
+    "UNCAP" => :uncap(parse_name(only_arg(args)))
+    "CAPS" => without_args(:caps, args)
+    "STATUS" => :status(if args.is_empty() { none } else { parse_name(only_arg(args)) })
+    "SHORT" => without_args(:short, args)
+    "TRY" => {
+      [begins, ends, kw, ..] = args else fail Rejection.args
+      :try_cap(parse_terms(begins, ends, kw, is_daily: parse_daily(args[3..])))
+    }
+    "MODULES" => without_args(:modules, args)
+    "DISABLE" => :disable(parse_module(only_arg(args)))
+    "ENABLE" => :enable(parse_module(only_arg(args)))
+    "SITE" => without_args(:site, args)
+    "WATCH" => :watch(if args.is_empty() { none } else { parse_number(only_arg(args)) })
+    "ADVANCE" => :advance(parse_steps(only_arg(args)))
     else => fail Rejection.unknown
   }
 }
 
-fn is_command(word: Str) -> Bool {
-  word is "PLUG" | "DEPART" | "UNPLUG" | "ALLOW" | "STATUS" | "SHORT" | "MODULES" | "SITE" | "WATCH"
-    | "ADVANCE" | "CAP" | "UNCAP" | "CAPS" | "TRY" | "DISABLE" | "ENABLE"
+fn without_args(take request: Request, args: [Str]) -> Request {
+  if not args.is_empty() { fail Rejection.args }
+  request
+}
+
+fn only_arg(args: [Str]) -> Str {
+  [word] = args else fail Rejection.args
+  word
+}
+
+// Reads what follows a cap's kW, and returns whether the cap is daily.
+fn parse_daily(words: [Str]) -> Bool {
+  match words {
+    [] => false
+    ["daily"] => true
+    else => fail Rejection.args
+  }
 }
 
 // What PLUG can say about a bus, as in `target=90`. The defaults are those of a usual city bus.
