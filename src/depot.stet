@@ -4,6 +4,7 @@ import ./bus { Bus, Name, need_of, spare_of }
 import ./cabinet { Cabinet, could_take_more, kw_on, total_kw }
 import ./caps { Cap, Caps, Terms }
 import ./layout { Layout, ModuleId, Place }
+import ./power_module { PowerModule }
 import ./rejection { Rejection }
 import ./times { Time }
 
@@ -240,13 +241,17 @@ pub fn Depot.set_allowance(edit self, allowance: Kw) {
   share_allowance(edit @cabinets, @allowance, @layout.cabinet_kw(), @now)
 }
 
+pub fn Depot.module_at(self, id: ModuleId) -> read PowerModule {
+  @cabinets[id.cabinet].modules[id.index]
+}
+
 // This module is in service or out of it as `is_in_service` says, and every other is as it was.
 spec fn sets_only(id: ModuleId, is_in_service: Bool, before: [Cabinet], after: [Cabinet]) -> Bool {
-  every position, each in after {
-    every index, power_module in each.modules {
-      was = before[position].modules[index].is_in_service
-      power_module.is_in_service
-        == if (position, index) == (id.cabinet, id.index) { is_in_service } else { was }
+  every cabinet_index, cabinet in after {
+    every module_index, each in cabinet.modules {
+      is_chosen = id == ModuleId { cabinet: cabinet_index, index: module_index }
+      was = before[cabinet_index].modules[module_index]
+      each.is_in_service == if is_chosen { is_in_service } else { was.is_in_service }
     }
   }
 }

@@ -219,9 +219,9 @@ fn check_modules(site: Depot) {
 }
 
 fn check_change(before: Depot, after: Depot, departed: [Bus]) {
-  for index, cabinet in after.cabinets {
-    for position, each in cabinet.modules {
-      earlier = before.cabinets[index].modules[position]
+  for cabinet_index, cabinet in after.cabinets {
+    for module_index, each in cabinet.modules {
+      earlier = before.cabinets[cabinet_index].modules[module_index]
       expect each.cable == earlier.cable or (earlier.kw == 0 and each.kw == 0)
     }
   }

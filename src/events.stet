@@ -3,7 +3,7 @@
 import shared_state { Queue, Visitor }
 import ./bus { Bus }
 import ./depot { Depot }
-import ./layout { Place }
+import ./layout { ModuleId, Place }
 import ./reports
 import ./times
 
@@ -48,23 +48,17 @@ pub fn Journal.page(self, from: Int, limit: Size) -> Page {
 fn between(before: Depot, after: Depot) -> List<Text> {
   var events = List<Text>()
   if after.allowance != before.allowance { events.push("allowance kw={after.allowance}") }
-  for index, cabinet in after.cabinets {
-    earlier = before.cabinets[index]
+  for cabinet_index, cabinet in after.cabinets {
+    earlier = before.cabinets[cabinet_index]
     for cable, slot in cabinet.buses {
       bus = slot else continue
-      add_bus_events(edit events, earlier.buses[cable], bus, Place { cabinet: index, cable })
+      place = Place { cabinet: cabinet_index, cable }
+      add_bus_events(edit events, earlier.buses[cable], bus, place)
     }
 
-    for position, each in cabinet.modules {
-      if each.is_in_service != earlier.modules[position].is_in_service {
-        kind = if each.is_in_service { "enabled" } else { "disabled" }
-        events.push("{kind} module={layout.module_label(index, position)}")
-      }
-
-      if each.cable == earlier.modules[position].cable { continue }
-      from = reports.bus_on_module(before, index, position)
-      to = reports.bus_on_module(after, index, position)
-      events.push("switched module={layout.module_label(index, position)} from={from} to={to}")
+    for module_index in 0..cabinet.modules.size {
+      id = ModuleId { cabinet: cabinet_index, index: module_index }
+      add_module_events(edit events, before, after, id)
     }
 
     // Departures come last, or a watcher would see a bus drive off with a module still on it.
@@ -96,5 +90,20 @@ fn add_bus_events(edit events: List<Text>, before: Bus?, bus: Bus, place: Place)
     events.push("ready bus={bus.name} charge={percent}")
   } else if percent / progress_step > was.battery.percent_of(was.battery.charge) / progress_step {
     events.push("progress bus={bus.name} charge={percent}")
+  }
+}
+
+fn add_module_events(edit events: List<Text>, before: Depot, after: Depot, id: ModuleId) {
+  was = before.module_at(id)
+  power_module = after.module_at(id)
+  if power_module.is_in_service != was.is_in_service {
+    kind = if power_module.is_in_service { "enabled" } else { "disabled" }
+    events.push("{kind} module={id.label()}")
+  }
+
+  if power_module.cable != was.cable {
+    from = reports.bus_on_module(before, id)
+    to = reports.bus_on_module(after, id)
+    events.push("switched module={id.label()} from={from} to={to}")
   }
 }

@@ -4,7 +4,7 @@ import ./bus { Bus, Name }
 import ./cabinet { power_on }
 import ./caps { Cap }
 import ./depot { Depot }
-import ./layout { Place }
+import ./layout { ModuleId, Place }
 import ./power_module { PowerModule }
 import ./rejection { Rejection }
 import ./times { Time }
@@ -67,10 +67,10 @@ pub fn outcome_fields(battery: Battery) -> Text {
 pub fn modules(depot: Depot) -> Text {
   var lines = List<Text>()
   for cabinet_index, cabinet in depot.cabinets {
-    for index, each in cabinet.modules {
-      label = layout.module_label(cabinet_index, index)
-      name = bus_on_module(depot, cabinet_index, index)
-      lines.push("{label} {module_activity(each)} bus={name} kw={each.kw}")
+    for module_index, each in cabinet.modules {
+      id = ModuleId { cabinet: cabinet_index, index: module_index }
+      name = bus_on_module(depot, id)
+      lines.push("{id.label()} {module_activity(each)} bus={name} kw={each.kw}")
     }
   }
 
@@ -78,9 +78,9 @@ pub fn modules(depot: Depot) -> Text {
 }
 
 // Returns the bus's name, or a dash if the module's switch is open.
-pub fn bus_on_module(depot: Depot, cabinet: Size, index: Size) -> Text {
-  cable = depot.cabinets[cabinet].modules[index].cable else return "-"
-  depot.bus_at(Place { cabinet, cable }).name
+pub fn bus_on_module(depot: Depot, id: ModuleId) -> Text {
+  cable = depot.module_at(id).cable else return "-"
+  depot.bus_at(Place { cabinet: id.cabinet, cable }).name
 }
 
 fn module_activity(power_module: PowerModule) -> Str {
