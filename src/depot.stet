@@ -8,7 +8,6 @@ import ./power_module { PowerModule }
 import ./rejection { Rejection }
 import ./sharing {
   has_bus, has_same_service, has_same_switches, serves_most_urgent, serves_only_needs,
-  share_allowance,
 }
 import ./times { Time }
 
@@ -188,7 +187,7 @@ pub fn Depot.set_departure(edit self, name: Str, time: Time) {
   @cabinets[place.cabinet].set_departure(place.cable, time, @now)
 }
 
-// It can't lift a cap. The draw follows at once, and doesn't wait for the next step.
+// It can't lift a cap. It always shares the power afresh, even if the allowance stays the same.
 pub fn Depot.set_allowance(edit self, allowance: Kw) {
   claim succeeds == (allowance <= @layout.site_kw)
   claim if succeeds { @uncapped == allowance } else { self == old self }
@@ -199,10 +198,9 @@ pub fn Depot.set_allowance(edit self, allowance: Kw) {
   }
 
   if allowance > @layout.site_kw { fail Rejection.over_limit }
-  for edit cabinet in @cabinets { cabinet.turn_off() }
   @uncapped = allowance
   @allowance = caps.allowance(@caps, @uncapped, @now)
-  share_allowance(edit @cabinets, @allowance, @layout.cabinet_kw(), @now)
+  sharing.share_afresh(edit @cabinets, @allowance, @layout.cabinet_kw(), @now)
 }
 
 pub fn Depot.module_at(self, id: ModuleId) -> read PowerModule {
@@ -220,8 +218,8 @@ spec fn sets_only(id: ModuleId, is_in_service: Bool, before: [Cabinet], after: [
   }
 }
 
-// Takes a module out of service, or puts it back. The draw follows at once, but the module stays on
-// any bus that it's on until the next step.
+// Takes a module out of service, or puts it back. It only shares the power afresh if that's a
+// change. The module stays on any bus that it's on until the next step.
 pub fn Depot.set_service(edit self, id: ModuleId, is_in_service: Bool) {
   claim succeeds == (id.cabinet < @layout.cabinets and 0 <= id.index < @layout.modules)
   claim sets_only(id, is_in_service, old @cabinets, @cabinets)
@@ -239,8 +237,7 @@ pub fn Depot.set_service(edit self, id: ModuleId, is_in_service: Bool) {
   if named.is_in_service == is_in_service { return }
 
   @cabinets[id.cabinet].set_service(id.index, is_in_service)
-  for edit cabinet in @cabinets { cabinet.turn_off() }
-  share_allowance(edit @cabinets, @allowance, @layout.cabinet_kw(), @now)
+  sharing.share_afresh(edit @cabinets, @allowance, @layout.cabinet_kw(), @now)
 }
 
 spec fn has_valid_names(booked: Caps) -> Bool {
@@ -324,7 +321,7 @@ fn Depot.caps_with(self, name: Str, terms: Terms) -> Caps {
   booked
 }
 
-// If this changes the allowance, the draw follows at once.
+// It only shares the power afresh if the allowance changes.
 fn Depot.replace_caps(edit self, take booked: Caps) {
   proved require every _, cap in booked { caps.is_up_to_date(cap, @now) }
   proved require has_valid_names(booked)
@@ -334,9 +331,8 @@ fn Depot.replace_caps(edit self, take booked: Caps) {
   allowance = caps.allowance(@caps, @uncapped, @now)
   if allowance == @allowance { return }
 
-  for edit cabinet in @cabinets { cabinet.turn_off() }
   @allowance = allowance
-  share_allowance(edit @cabinets, @allowance, @layout.cabinet_kw(), @now)
+  sharing.share_afresh(edit @cabinets, @allowance, @layout.cabinet_kw(), @now)
 }
 
 // Lets ten seconds pass, and returns the buses that left.
@@ -360,7 +356,7 @@ pub fn Depot.step(edit self) -> ignorable List<Bus> {
   var departed = List<Bus>()
   for edit cabinet in @cabinets { departed.append(cabinet.step(@now)) }
   prove every index, each in @cabinets { cabinet.has_begun_step((old @cabinets)[index], each) }
-  share_allowance(edit @cabinets, @allowance, @layout.cabinet_kw(), @now)
+  sharing.share_allowance(edit @cabinets, @allowance, @layout.cabinet_kw(), @now)
 
   departed
 }

@@ -61,6 +61,12 @@ pub spec fn has_same_service(before: [Cabinet], after: [Cabinet]) -> Bool {
   }
 }
 
+// Takes all the power back and shares it out again, without waiting for the next step.
+pub fn share_afresh(edit cabinets: List<Cabinet>, allowance: Kw, supply: Kw, now: Time) {
+  for edit cabinet in cabinets { cabinet.turn_off() }
+  share_allowance(edit cabinets, allowance, supply, now)
+}
+
 // Powers the buses in order of their time to spare, until the allowance is used up.
 pub fn share_allowance(edit cabinets: List<Cabinet>, allowance: Kw, supply: Kw, now: Time) {
   proved require every each in cabinets { total_kw(each.modules) == 0 }
