@@ -1,5 +1,6 @@
 // Caps on the site's power, which are booked ahead of time.
 import ./battery { Kw }
+import ./bus { Name }
 import ./times { Time, TimeOfDay }
 
 // A cap as it's typed. Its hours run past midnight if `ends` is the lower.
@@ -43,7 +44,18 @@ pub fn Cap.new(terms: Terms, now: Time) -> Cap {
 pub fn Cap.holds(self, now: Time) -> Bool { @from <= now < @until }
 
 // The caps that haven't ended, by their names.
-pub type Caps = Map<Text, Cap>
+pub type Caps = Map<Name, Cap>
+
+pub fn unused_name(caps: Caps) -> Name {
+  claim not caps.has(result)
+
+  var number = 1
+  loop {
+    name: Name = "extra-{number}"
+    if not caps.has(name) { return name }
+    number += 1
+  }
+}
 
 // A cap stays as it is until it ends. Then it's gone, or if it's daily, it ends a day later.
 pub spec fn has_expired_on_time(before: Caps, after: Caps, now: Int) -> Bool {

@@ -12,7 +12,6 @@ import ./sharing {
 import ./times { Time }
 
 const max_caps = 100
-const trial_name = ""  // No caller's cap can have this name, so a trial replaces none.
 
 pub type Depot {
   pub readonly layout: Layout,
@@ -40,7 +39,6 @@ pub type Depot {
   }
 
   claim @now >= 0 and every _, cap in @caps { caps.is_up_to_date(cap, @now) }
-  claim has_valid_names(@caps)
 
   // No cabinet goes by a deal that's five minutes old.
   claim every each in @cabinets { cabinet.has_recent_deal(each, @now) }
@@ -54,17 +52,18 @@ pub type Depot {
 
   // Nothing but a caller's request changes the uncapped allowance, and nothing changes the limit.
   claim every method except [set_allowance] { @uncapped == old @uncapped }
-  claim every method except [step, set_allowance, book_cap, remove_cap, replace_caps] {
+  claim every method except [step, set_allowance, book_cap, remove_cap, set_cap] {
     @allowance == old @allowance
   }
 
   claim every method { @layout == old @layout }
 
   // Only the clock and a request about a cap change the caps.
-  claim every method except [step, book_cap, remove_cap, replace_caps] { @caps == old @caps }
+  claim every method except [step, book_cap, remove_cap, set_cap] { @caps == old @caps }
 
-  // Only UNCAP lifts a cap before its end. The other callers of `replace_caps` aren't let off.
-  claim every method except [remove_cap, replace_caps] { keeps_caps_in_force(old self, self) }
+  // Only UNCAP lifts a cap before its end. `set_cap` does the lifting for it, and so is left out
+  // too, but any other method that calls `set_cap` has to prove that it lifts none.
+  claim every method except [remove_cap, set_cap] { keeps_caps_in_force(old self, self) }
 
   // Only a request about a module changes which of them are in service.
   claim every method except [set_service] { has_same_service(old @cabinets, @cabinets) }
@@ -197,7 +196,7 @@ pub fn Depot.set_allowance(edit self, allowance: Kw) {
     serves_most_urgent(@cabinets, @allowance, @layout.modules * @layout.module_kw, @now)
   }
 
-  if allowance > @layout.site_kw { fail Rejection.over_limit }
+  if not @layout.can_carry(allowance) { fail Rejection.over_limit }
   @uncapped = allowance
   @allowance = caps.allowance(@caps, @uncapped, @now)
   sharing.share_afresh(edit @cabinets, @allowance, @layout.cabinet_kw(), @now)
@@ -238,10 +237,6 @@ pub fn Depot.set_service(edit self, id: ModuleId, is_in_service: Bool) {
 
   @cabinets[id.cabinet].set_service(id.index, is_in_service)
   sharing.share_afresh(edit @cabinets, @allowance, @layout.cabinet_kw(), @now)
-}
-
-spec fn has_valid_names(booked: Caps) -> Bool {
-  every name, _ in booked { name == trial_name or Name.of(name) is not none }
 }
 
 spec fn keeps_other_caps(name: Str, before: Caps, after: Caps) -> Bool {
@@ -288,13 +283,14 @@ pub fn Depot.book_cap(edit self, name: Name, terms: Terms) {
 
   claim keeps_other_caps(name, old @caps, @caps) and has_followed_allowance(old self, self)
 
-  booked = @caps_with(name, terms)
+  if not @layout.can_carry(terms.kw) { fail Rejection.over_limit }
   if @caps.size >= max_caps and not @caps.has(name) { fail Rejection.too_many }
-  if @caps.get(name) is some(was) and was.holds(@now) and not booked[name].holds(@now) {
+  booked = Cap(terms, @now)
+  if @caps.get(name) is some(was) and was.holds(@now) and not booked.holds(@now) {
     fail Rejection.in_force
   }
 
-  @replace_caps(booked)
+  @set_cap(name, booked)
 }
 
 pub fn Depot.remove_cap(edit self, name: Name) {
@@ -302,32 +298,29 @@ pub fn Depot.remove_cap(edit self, name: Name) {
   claim if succeeds { not @caps.has(name) } else { self == old self }
   claim keeps_other_caps(name, old @caps, @caps) and has_followed_allowance(old self, self)
 
-  var rest = copy @caps
-  if rest.swap_remove(name) is none { fail Rejection.no_cap }
-  @replace_caps(rest)
+  if not @caps.has(name) { fail Rejection.no_cap }
+  @set_cap(name, none)
 }
 
-// Returns the depot as it would be with one more cap, however many it has.
-pub fn Depot.with_trial_cap(self, terms: Terms) -> Depot {
+// Returns a copy of the depot with one more cap, however many it has. TRY forecasts from it.
+pub fn Depot.with_extra_cap(self, terms: Terms) -> Depot {
+  claim if succeeds {
+    every name, cap in @caps { result.caps.get(name) == cap }
+  }
+
+  if not @layout.can_carry(terms.kw) { fail Rejection.over_limit }
   var trial = copy self
-  trial.replace_caps(@caps_with(trial_name, terms))
+  trial.set_cap(caps.unused_name(@caps), Cap(terms, @now))
   trial
 }
 
-fn Depot.caps_with(self, name: Str, terms: Terms) -> Caps {
-  if terms.kw > @layout.site_kw { fail Rejection.over_limit }
-  var booked = copy @caps
-  booked[name] = Cap(terms, @now)
-  booked
-}
+// Puts a cap under this name, or none. It only shares the power afresh if the allowance changes.
+fn Depot.set_cap(edit self, name: Name, cap: Cap?) {
+  proved require if cap is some(booked) { caps.is_up_to_date(booked, @now) }
+  claim @caps.get(name) == cap and keeps_other_caps(name, old @caps, @caps)
+  claim has_followed_allowance(old self, self)
 
-// It only shares the power afresh if the allowance changes.
-fn Depot.replace_caps(edit self, take booked: Caps) {
-  proved require every _, cap in booked { caps.is_up_to_date(cap, @now) }
-  proved require has_valid_names(booked)
-  claim identical(@caps, old booked) and has_followed_allowance(old self, self)
-
-  @caps = booked
+  if cap is some(booked) { @caps[name] = booked } else { @caps.swap_remove(name) }
   allowance = caps.allowance(@caps, @uncapped, @now)
   if allowance == @allowance { return }
 

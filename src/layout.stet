@@ -17,6 +17,8 @@ pub data Layout {
 // Returns what a cabinet can give with all of its modules.
 pub fn Layout.cabinet_kw(self) -> Kw { @modules * @module_kw }
 
+pub fn Layout.can_carry(self, kw: Kw) -> Bool { kw <= @site_kw }
+
 pub fn cabinet_letter(cabinet: Size) -> Char { Char(u8('A' + cabinet)) }
 
 // A cable's position in its cabinet, from 0.

@@ -95,10 +95,14 @@ fn module_activity(power_module: PowerModule) -> Str {
 
 pub fn caps(depot: Depot) -> Text {
   ordered = depot.caps.entry_list().sorted_by(entry => (entry.value.from, entry.key[..]))
-  listing(ordered.map(entry => cap_line(entry.key, entry.value, depot.now)))
+  var lines = List<Text>()
+  for entry in ordered { lines.push(cap_line(entry.key, entry.value, depot.now)) }
+  listing(lines)
 }
 
-fn cap_line(name: Str, cap: Cap, now: Time) -> Text {
+fn cap_line(name: Name, cap: Cap, now: Time) -> Text {
+  claim not result.starts_with("EVENT ")
+
   state = if cap.holds(now) { "active" } else { "booked" }
   repeat = if cap.terms.is_daily { " daily" } else { "" }
   "{name} {state} {period_fields(cap)} kw={cap.terms.kw}{repeat}"

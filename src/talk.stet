@@ -130,7 +130,7 @@ fn respond(request: Request, edit next_event: Int?) -> Text {
     :caps => read_depot(depot => reports.caps(depot))
     :status(name) => read_depot(depot => reports.status(depot, name))
     :short => list_short_buses(read_depot(depot => depot))
-    :try_cap(terms) => list_short_buses(read_depot(depot => depot.with_trial_cap(terms)))
+    :try_cap(terms) => list_short_buses(read_depot(depot => depot.with_extra_cap(terms)))
     :modules => read_depot(depot => reports.modules(depot))
     :disable(id) | :enable(id) => change_depot(depot => {
       depot.set_service(id, is_in_service: request is :enable(_))

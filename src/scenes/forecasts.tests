@@ -73,3 +73,12 @@ test "when there's no room for another cap, TRY still adds one to them all" {
     expect ask("CAPS").starts_with("OK 100\n")
   })
 }
+
+test "TRY replaces no cap, even one with a name that it would have given its own" {
+  with_options(["--cabinets=1"], () => {
+    given(["PLUG 42 A1 0", "DEPART 42 22:00"])
+    given(["CAP extra-1 20:00 21:00 0", "CAP extra-2 21:00 22:00 0"])
+    expect ask("TRY 20:00 22:00 600")
+      == "OK 1\n42 departs=1/22:00:00 charge=0 target=100 short_kwh=400"
+  })
+}
