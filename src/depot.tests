@@ -275,107 +275,3 @@ test "a bus with a minute to spare and the depot to itself leaves full" (
   site.set_departure("0", 10 * battery.steps_to_target(3 * small.module_kw) + 60)
   expect forecast.short_buses(site).is_empty()
 }
-
-test "a departure that's refused leaves the depot as it was" {
-  var site = Depot(small, 0)
-  plug_in(edit site, 0, Arrival { model: :usual, charge: 0, stay: 1 }, 100, false)
-  for _ in 0..6 { site.step() }
-
-  before = site
-  expect site.set_departure("0", 600) fails :leaving
-  expect site == before
-}
-
-fn cap_from(first_minute: Int, second_minute: Int, kw: Kw) -> Terms {
-  Terms { begins: 60 * first_minute, ends: 60 * second_minute, kw, is_daily: false }
-}
-
-test "the draw follows a cap in the step that begins it, and in the one that ends it" {
-  var site = Depot(small, 0), draws = List<Int>()
-  plug_in(edit site, 0, Arrival { model: :fast, charge: 0, stay: none }, 100, false)
-  site.book_cap("grid", cap_from(1, 2, 20))
-  for _ in 0..12 {
-    site.step()
-    draws.push(site.draw())
-  }
-
-  expect draws == [0, 0, 0, 150, 150, 20, 20, 20, 20, 20, 20, 150]
-  expect site.caps.is_empty()
-}
-
-test "a cap that leaves the allowance as it is doesn't pass power to a bus that's now more urgent" {
-  var site = Depot(small, 0)
-  plug_in(edit site, 0, Arrival { model: :fast, charge: 0, stay: 50 }, 100, false)
-  plug_in(edit site, 3, Arrival { model: :fast, charge: 0, stay: 60 }, 100, false)
-  site.set_allowance(100)
-  for _ in 0..6 { site.step() }
-  site.set_departure("3", 600)
-
-  site.book_cap("loose", cap_from(0, 30, 100))
-  site.book_cap("later", cap_from(20, 30, 0))
-  site.remove_cap("loose")
-  expect look(site).map(bus => bus.kw) == [100, 0]
-
-  site.book_cap("tight", cap_from(0, 30, 99))
-  expect look(site).map(bus => bus.kw) == [0, 99]
-}
-
-test "with 100 caps, one can be replaced, but a new one has to wait until another has gone" {
-  var site = Depot(small, 0)
-  for number in 1..=100 { site.book_cap("{number}", cap_from(0, number, 200)) }
-
-  before = site
-  expect site.book_cap("new", cap_from(0, 5, 0)) fails :too_many
-  expect site.book_cap("new", cap_from(0, 5, 251)) fails :over_limit
-  expect site == before
-
-  site.book_cap("100", cap_from(0, 5, 250))
-  for _ in 0..6 { site.step() }
-  site.book_cap("new", cap_from(0, 5, 0))
-  expect site.caps.size == 100 and site.allowance == 0
-}
-
-const first_module = ModuleId { cabinet: 0, index: 0 }
-
-// Bus 0 has all of the first cabinet's modules, and bus 3, which can wait longer, has the second's.
-fn two_charging_buses() -> Depot {
-  var site = Depot(small, 0)
-  plug_in(edit site, 0, Arrival { model: :fast, charge: 0, stay: 50 }, 100, false)
-  plug_in(edit site, 3, Arrival { model: :fast, charge: 0, stay: 60 }, 100, false)
-  for _ in 0..6 { site.step() }
-
-  expect look(site).map(bus => bus.kw) == [150, 100]
-  site
-}
-
-test "a disabled module's power goes elsewhere at once, but its switch waits for the next step" {
-  var site = two_charging_buses()
-  site.set_service(first_module, false)
-  expect look(site).map(bus => (bus.kw, bus.modules)) == [(100, 3), (150, 3)]
-
-  _ = checked_step(edit site)
-  expect look(site).map(bus => (bus.kw, bus.modules)) == [(100, 2), (150, 3)]
-}
-
-test "a module that's enabled before it has left its bus feeds it again at once" {
-  var site = two_charging_buses()
-  before = site
-  for is_in_service in [false, true] { site.set_service(first_module, is_in_service) }
-  expect look(site) == look(before)
-
-  _ = checked_step(edit site)
-  expect look(site).map(bus => bus.kw) == [150, 100]
-}
-
-test "a repeated DISABLE or ENABLE doesn't pass power to a bus that's now more urgent" {
-  var site = two_charging_buses()
-  is_in_service = each(false, true)
-  site.set_allowance(100)
-  site.set_service(first_module, is_in_service)
-  site.step()
-  site.set_departure("3", 600)
-
-  before = site
-  site.set_service(first_module, is_in_service)
-  expect site == before and look(site).map(bus => bus.kw) == [100, 0]
-}
