@@ -165,9 +165,9 @@ spec fn are_true_bids(bids: [Bid], buses: [Bus?], layout: Layout, now: Time) -> 
   }
 }
 
-// A step brings a new deal if a departure or a bus's needs have changed, or five minutes are up.
-// Otherwise the old deal stands. A bus's needs are how many modules it wants, and whether it can
-// wait for them.
+// A step brings a new deal if a departure or a bus's needs have changed, a module has been disabled
+// or enabled, or five minutes are up. Otherwise the old deal stands. A bus's needs are how many
+// modules it wants, and whether it can wait for them.
 pub spec fn has_renewed_deal(before: Cabinet, after: Cabinet, now: Time) -> Bool {
   has_new_needs = any cable, slot in after.buses {
     needed = modules_needed(slot, after.layout, now)

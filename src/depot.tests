@@ -25,14 +25,14 @@ data Shape {
   site_kw: SiteKw,
 }
 
-table Model | kwh: Int | kw: Int {
-  tiny      | 1        | 500
-  slow      | 20       | 40
-  usual     | 40       | 101
-  fast      | 60       | 200
+table BusKind | kwh: Int | kw: Int {
+  tiny        | 1        | 500
+  slow        | 20       | 40
+  usual       | 40       | 101
+  fast        | 60       | 200
 }
 
-data Arrival { model: Model, charge: Percent, stay: Minutes? }
+data Arrival { kind: BusKind, charge: Percent, stay: Minutes? }
 
 type Action =
   | plug(Spot, Arrival, target: Percent, is_leaky: Bool)
@@ -46,8 +46,14 @@ type Action =
 
 type Actions = List<Action> where it.size <= 24
 
-fn plug_in(edit site: Depot, spot: Spot, arrival: Arrival, target: Percent, is_leaky: Bool) {
-  battery = Battery(arrival.model.kwh, arrival.model.kw, arrival.charge, target)
+fn plug_in(
+  edit site: Depot,
+  spot: Spot,
+  arrival: Arrival,
+  target: Percent = 100,
+  is_leaky: Bool = false,
+) {
+  battery = Battery(arrival.kind.kwh, arrival.kind.kw, arrival.charge, target)
   wiring = Wiring { volts: 650, insulation_kohm: if is_leaky { 1 } else { 1_000 } }
   place = Place { cabinet: spot / site.layout.cables, cable: spot % site.layout.cables }
   site.plug(place, Bus("{spot}", battery, wiring))
@@ -57,7 +63,7 @@ fn plug_in(edit site: Depot, spot: Spot, arrival: Arrival, target: Percent, is_l
 fn play(layout: Layout, arrivals: [Arrival; 5], actions: [Action]) -> Depot {
   var site = Depot(layout, 0)
   for spot, arrival in arrivals {
-    if spot < layout.cabinets * layout.cables { plug_in(edit site, spot, arrival, 100, false) }
+    if spot < layout.cabinets * layout.cables { plug_in(edit site, spot, arrival) }
   }
 
   for action in actions {
@@ -266,11 +272,11 @@ fn check_night(layout: Layout, arrivals: [Arrival; 5], actions: [Action]) {
 }
 
 test "a bus with a minute to spare and the depot to itself leaves full" (
-  model: Model,
+  kind: BusKind,
   charge: Percent,
 ) {
   var site = Depot(small, 0)
-  plug_in(edit site, 0, Arrival { model, charge, stay: none }, 100, false)
+  plug_in(edit site, 0, Arrival { kind, charge, stay: none })
   battery = site.bus_at(Place { cabinet: 0, cable: 0 }).battery
   site.set_departure("0", 10 * battery.steps_to_target(3 * small.module_kw) + 60)
   expect forecast.short_buses(site).is_empty()

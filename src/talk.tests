@@ -17,17 +17,17 @@ type Offset = Int where -3 <= it <= 8  // Minutes from now.
 type Steps = Int where 1 <= it <= 30
 type Power = Int where 0 <= it <= 300
 
-table Model | kwh: Int | kw: Int | volts: Int | kohm: Int {
-  usual     | 20       | 150     | 650        | 1_000
-  small     | 3        | 61      | 200        | 20
-  fast      | 12       | 333     | 1_000      | 100
-  tiny      | 1        | 112     | 400        | 500
-  leaky     | 20       | 150     | 651        | 65
-  too_high  | 20       | 150     | 1_001      | 1_000
+table BusKind | kwh: Int | kw: Int | volts: Int | kohm: Int {
+  usual       | 20       | 150     | 650        | 1_000
+  small       | 3        | 61      | 200        | 20
+  fast        | 12       | 333     | 1_000      | 100
+  tiny        | 1        | 112     | 400        | 500
+  leaky       | 20       | 150     | 651        | 65
+  too_high    | 20       | 150     | 1_001      | 1_000
 }
 
 data Shape { cabinets: Few, cables: Few, modules: Few, has_large_modules: Bool }
-data Arrival { model: Model, charge: Charge, stay: Minutes? }
+data Arrival { kind: BusKind, charge: Charge, stay: Minutes? }
 
 data Cut { first: Offset, second: Offset, kw: Power, is_daily: Bool }
 
@@ -80,7 +80,7 @@ fn act(edit model: Ledger, action: Action) {
 }
 
 fn plug(edit model: Ledger, name: BusName, spot: Spot, arrival: Arrival, target: Charge) {
-  kind = arrival.model
+  kind = arrival.kind
   details =
     "battery={kind.kwh} max={kind.kw} target={target} volts={kind.volts} insulation={kind.kohm}"
   reply = ask("PLUG {name.name} {model.cable_name(spot)} {arrival.charge} {details}")

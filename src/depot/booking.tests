@@ -4,7 +4,7 @@ fn cap_from(first_minute: Int, second_minute: Int, kw: Kw) -> Terms {
 
 test "the draw follows a cap in the step that begins it, and in the one that ends it" {
   var site = Depot(small, 0), draws = List<Int>()
-  plug_in(edit site, 0, Arrival { model: :fast, charge: 0, stay: none }, 100, false)
+  plug_in(edit site, 0, Arrival { kind: :fast, charge: 0, stay: none })
   site.book_cap("grid", cap_from(1, 2, 20))
   for _ in 0..12 {
     site.step()
@@ -17,8 +17,8 @@ test "the draw follows a cap in the step that begins it, and in the one that end
 
 test "a cap that leaves the allowance as it is doesn't pass power to a bus that's now more urgent" {
   var site = Depot(small, 0)
-  plug_in(edit site, 0, Arrival { model: :fast, charge: 0, stay: 50 }, 100, false)
-  plug_in(edit site, 3, Arrival { model: :fast, charge: 0, stay: 60 }, 100, false)
+  plug_in(edit site, 0, Arrival { kind: :fast, charge: 0, stay: 50 })
+  plug_in(edit site, 3, Arrival { kind: :fast, charge: 0, stay: 60 })
   site.set_allowance(100)
   for _ in 0..6 { site.step() }
   site.set_departure("3", 600)

@@ -3,8 +3,8 @@ const first_module = ModuleId { cabinet: 0, index: 0 }
 // Bus 0 has all of the first cabinet's modules, and bus 3, which can wait longer, has the second's.
 fn two_charging_buses() -> Depot {
   var site = Depot(small, 0)
-  plug_in(edit site, 0, Arrival { model: :fast, charge: 0, stay: 50 }, 100, false)
-  plug_in(edit site, 3, Arrival { model: :fast, charge: 0, stay: 60 }, 100, false)
+  plug_in(edit site, 0, Arrival { kind: :fast, charge: 0, stay: 50 })
+  plug_in(edit site, 3, Arrival { kind: :fast, charge: 0, stay: 60 })
   for _ in 0..6 { site.step() }
 
   expect look(site).map(bus => bus.kw) == [150, 100]

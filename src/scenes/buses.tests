@@ -1,7 +1,7 @@
 // A bus's arrival, its checks and its departure.
 import server/scenarios
+import /src/layout
 import ./helpers { ask, field_of, given, send, state_of, with_server }
-import ../layout
 
 with scenarios
 
