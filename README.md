@@ -5,19 +5,28 @@ buses, set their departures, lower the allowance, book caps on it ahead of time 
 of service. The server checks each connection, moves modules as the batteries fill, and reports
 progress and which buses will leave short.
 
-The depot and its caps are kept only in memory, so a restart forgets them, and puts every module
-back in service. There's no sign-in, so listen only where every caller is trusted. NOTES.md has the
-owner's decisions and the finer rules.
+## Does it keep its promises?
+SPEC.md makes three promises. The first two are proved to hold always, and the third has a delay.
+
+1. A module feeds at most one bus, and is never switched while current flows.
+2. The site's draw stays within its allowance, even in the moment after that's lowered.
+3. The bus with the least time to spare gets a module that several want. That's proved for each time
+   that a cabinet deals out its modules, which it does at least every five minutes. A bus that
+   becomes the most urgent in between may have to wait for the next deal, even if it then leaves
+   short.
+
+The proofs are about the depot itself. Reading the requests, wording the replies and events, and
+forecasting which buses will leave short are only tested. The last three sections have the details.
 
 ## Running it
+Build the server, and start a depot with one cabinet and a limit of 240 kW:
+
     stet build
     tmp/main --listen 127.0.0.1:7000 --cabinets 1 --site-kw 240 --speed 0
 
-By default there are 4 cabinets, each with 4 cables and 4 modules of 60 kW, under a limit of 600 kW.
-The depot's clock starts at 20:00 on day 1, and runs a minute for each real second. With `--speed 0`
-only ADVANCE moves it. `--help` lists the options.
-
-Connect with any line client, such as `nc 127.0.0.1 7000`. The lines after `>` are the caller's.
+Then connect from another terminal with any line client, such as `nc 127.0.0.1 7000`, and type the
+lines that follow `>`. They plug in two buses, let them charge for ten minutes, and find that both
+will leave short once the allowance is cut to 40 kW.
 
     > PLUG 42 A1 20
     OK
@@ -42,16 +51,25 @@ Connect with any line client, such as `nc 127.0.0.1 7000`. The lines after `>` a
     7 departs=1/22:00:00 charge=79 target=90 short_kwh=44
     42 departs=2/05:30:00 charge=96 target=100 short_kwh=13
 
+By default there are 4 cabinets, each with 4 cables and 4 modules of 60 kW, under a limit of 600 kW.
+The depot's clock starts at 20:00 on day 1, moves in *steps* of ten seconds, and runs a minute for
+each real second. With `--speed 0` only ADVANCE moves it. `--help` lists the options.
+
+Everything is kept only in memory. A restart gives an empty depot with no caps, every module in
+service, and `--site-kw` as its allowance. There's no sign-in, and any caller may do anything, so
+listen only where every caller is trusted.
+
 ## The protocol
 A request is one line of words. The reply is `OK …` or `ERR word explanation`, and a listing is
 `OK n` followed by n lines. A time such as `2/05:30:00` is half past five on day 2. A line that's
 empty, or has only spaces and tabs, is skipped with no reply. Any other that isn't a command, such as
 one in lower case, closes the connection. So does a line over 1,024 bytes, even a blank one.
+NOTES.md has the finer rules that this page leaves out.
 
 | Request | What it does |
 |-|-|
 | `PLUG bus cable percent [key=value …]` | Plugs in a bus with that charge. `B3` is the third cable of the second cabinet. |
-| `DEPART bus HH:MM` | Has the bus leave when the clock next shows that time. |
+| `DEPART bus HH:MM` | Has the bus leave when the clock next shows that time, full or not. |
 | `UNPLUG bus` | Has the bus leave now. |
 | `ALLOW kW` | Sets the site's allowance, from 0 up to `--site-kw`. The draw follows at once. It can't lift a cap. |
 | `CAP name HH:MM HH:MM kW [daily]` | Books a cap from the first time until the second, in place of any of that name. One that holds can only be replaced by one that begins at once. |
@@ -81,8 +99,9 @@ exactly `EVENT`, as only events have that first word. PLUG's keys are:
 A bus begins with the states `locking`, `handshake` and `insulation_test`. It then either stays in
 `failed_voltage` or `failed_insulation`, or is `waiting`, `charging` or `ready`, until it's `leaving`.
 Its `spare` is how long it could wait and still reach its target, with its cabinet to itself.
-That takes no account of the allowance, of disabled modules or of its checks, so ask SHORT whether
-it will make it.
+That takes no account of the allowance, of disabled modules or of its checks, so even a bus that has
+failed them shows one. To learn whether it will make it, ask SHORT, which takes in all of those and
+the other buses too.
 
 The kinds of event are `plugged`, `passed`, `failed_voltage`, `failed_insulation`, `scheduled`,
 `switched`, `progress`, `ready`, `left`, `allowance`, `disabled` and `enabled`.
@@ -153,9 +172,10 @@ a module that's so already changes nothing, and sends no event.
 - Event numbers begin again at 1 after a restart, and nothing tells a watcher that there was one.
 
 ## What's proved
-These hold for every shape of depot, after any requests and steps of the clock. A *step* is ten
-seconds. In a *deal*, a cabinet decides which bus each module should feed. A bus *needs* enough
-whole modules to cover what its battery accepts, from when it passes its checks until it's due out.
+These hold for every shape of depot, after any requests and steps of the clock. In a *deal*, a
+cabinet decides which bus each module should feed. From when a bus passes its checks until it's due
+out, it *needs* enough whole modules to cover what its battery accepts, even if it uses little of the
+last.
 
 **Power**
 - The site never draws more than its allowance, and no module gives more than its rating.
@@ -216,10 +236,11 @@ whole modules to cover what its battery accepts, from when it passes its checks 
 **Listings**
 - No entry in a listing begins as an event does, with `EVENT` and a space.
 
-**Where the proofs stop**
-- Apart from that, they cover what the depot does with a request, and not the way there or back.
-  It's only tested that a line becomes the right request, with the right module, bus, time and
-  numbers, that the options reach the depot, and that a reply or an event says what the depot holds.
+## Where the proofs stop
+- Apart from the rule on listings, they cover what the depot does with a request, and not the way
+  there or back. It's only tested that a line becomes the right request, with the right module, bus,
+  time and numbers, that the options reach the depot, and that a reply or an event says what the
+  depot holds.
 - The rules about what may change cover the depot's methods. They wouldn't see new code that
   replaced the whole depot.
 - It isn't proved that nothing panics. Indexes and arithmetic that aren't proved are checked at run
@@ -227,17 +248,20 @@ whole modules to cover what its battery accepts, from when it passes its checks 
   running clock ends the server, and the depot is lost.
 
 ## What's only tested
-- That SHORT names just the buses that then leave short, with what they're short of, caps and
-  disabled modules included.
-- That TRY gives what SHORT would with that cap, and changes nothing.
-- Who wins a tie, and that no module moves without need.
-- The replies, the refusals and the events. Generated nights compare them with a plain model,
-  src/ledger.tests, which takes only the positions of the switches from the server.
-- That blank lines among requests change no reply, no event and nothing in the depot.
-- That every line that a watcher gets with the first word `EVENT` is an event. The proof only covers
-  how a listing's entries begin.
-- The options, the pace of the clock, the timeouts, and callers who act at once, on a simulated
-  network.
-- Turning a caller away when the server is full, and a SHORT, TRY or ADVANCE that's interrupted.
-- A whole day in the largest depot, with 312 buses, on the built server, with no caps, with 100,
-  and with 62 modules disabled, and that no reply waits for a slow request behind it.
+Tests check these rules, which aren't proved:
+- SHORT names just the buses that then leave short, with what they're short of, caps and disabled
+  modules included.
+- TRY gives what SHORT would with that cap, and changes nothing.
+- Ties are settled as NOTES.md says, and no module moves without need.
+- The replies, the refusals and the events are right. Generated nights compare them with a plain
+  model, src/ledger.tests, which takes only the positions of the switches from the server.
+- Blank lines among requests change no reply, no event and nothing in the depot.
+- Every line that a watcher gets with the first word `EVENT` is an event. The proof only covers how
+  a listing's entries begin.
+
+Simulations test the options, the pace of the clock, the timeouts, callers who act at once, a full
+server that turns a caller away, and a SHORT, TRY or ADVANCE that's interrupted.
+
+A script plays whole days on the built server, in the largest depot with its 312 buses: one with no
+caps, one with 100, and one with 62 modules disabled. It also checks that no reply waits for a slow
+request behind it.
