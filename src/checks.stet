@@ -14,7 +14,7 @@ pub data Wiring { volts: Volts, insulation_kohm: Size }
 // A connection spends one step in each stage, until it has passed or failed.
 pub type Stage = locking | handshake | insulation_test | passed | failed_voltage | failed_insulation
 
-// These have their own numbers, from NOTES.md, so that a slip in the code's is noticed.
+// These have their own numbers, from README.md, so that a slip in the code's is noticed.
 spec fn is_in_range(wiring: Wiring) -> Bool { 200 <= wiring.volts <= 1_000 }
 spec fn is_leaky(wiring: Wiring) -> Bool { wiring.insulation_kohm * 1_000 < wiring.volts * 100 }
 
