@@ -78,7 +78,7 @@ pub fn modules(depot: Depot) -> Text {
 }
 
 // Returns the bus's name, or a dash if the module's switch is open.
-pub fn bus_on_module(depot: Depot, id: ModuleId) -> Text {
+pub fn bus_on_module(depot: Depot, id: ModuleId) -> Str {
   cable = depot.module_at(id).cable else return "-"
   depot.bus_at(Place { cabinet: id.cabinet, cable }).name
 }
